@@ -1,0 +1,7 @@
+#!/bin/sh
+# Runs the built program, $PROGRAM, in an empty folder.
+set -eu
+
+printf '1 10\n2 20\n5 50\n' > in
+"$PROGRAM" -i in -o out
+cmp in out
