@@ -1,0 +1,153 @@
+// Cuts a recording into stretches. It sees only which positions were recorded, and not their
+// values.
+import ./recording { Position, position_limit }
+
+// A number of samples.
+pub type Length = Int where 0 <= it <= position_limit
+pub type PositiveLength = Int where 1 <= it <= position_limit
+
+// The positions from `start` up to, but not including, `end`.
+pub data Span { start: Position, end: Position } where start <= end
+
+pub fn Span.size(self) -> Int { @end - @start }
+pub spec fn Span.has(self, position: Int) -> Bool { @start <= position < @end }
+
+pub data Lengths {
+  stretch: PositiveLength,
+  max_run_up: PositiveLength,
+  overlap: PositiveLength,
+  look_ahead: Length,
+}
+
+// A stretch supplies the results for `own`. Its filter is fed more than that, where there's no gap:
+//
+//     | run-up | own | overlap | look-ahead |
+//
+// The overlap is the start of the next stretch, and is where the two are compared. The results for
+// the run-up and the look-ahead are dropped.
+pub type Stretch {
+  pub readonly own: Span,
+  pub readonly overlap: Span,
+  // All that the filter is fed with the longest run-up.
+  pub readonly reach: Span,
+}
+  claim @reach.start <= @own.start < @own.end == @overlap.start and @overlap.end <= @reach.end
+
+// A stretch has a seam with the one before it, unless it begins the recording or follows a gap.
+pub fn Stretch.has_seam(self) -> Bool { @longest_run_up() > 0 }
+pub fn Stretch.longest_run_up(self) -> Int { @own.start - @reach.start }
+
+// Returns the positions that the filter is fed.
+pub fn Stretch.feed(self, run_up: Length) -> Span {
+  require run_up <= @longest_run_up()
+  claim result.start == @own.start - run_up
+  claim @reach.start <= result.start and result.end == @reach.end
+
+  Span { start: @own.start - run_up, end: @reach.end }
+}
+
+// Returns the stretch that begins at `start`. A segment is a part of the recording with no gap.
+fn cut(segment: Span, start: Position, lengths: Lengths) -> Stretch {
+  require segment.start <= start < segment.end
+  claim result.own.start == start
+  claim segment.start <= result.reach.start and result.reach.end <= segment.end
+
+  // Each seam inside a segment has something to compare.
+  claim result.has_seam() == (start > segment.start)
+  claim (result.overlap.size() > 0) == (result.own.end < segment.end)
+
+  end = min(start + lengths.stretch, segment.end)
+  overlap_end = min(end + lengths.overlap, segment.end)
+  reach = Span {
+    start: max(start - lengths.max_run_up, segment.start),
+    end: min(overlap_end + lengths.look_ahead, segment.end),
+  }
+
+  Stretch { own: Span { start, end }, overlap: Span { start: end, end: overlap_end }, reach }
+}
+
+// Cuts stretches while the recording is still being read. They don't depend on how much of it
+// arrives at a time.
+pub type Cutter {
+  lengths: Lengths,
+  // The segments that still have samples to cut. The last one may grow.
+  segments: List<Span> = [],
+  // Every sample before this position is in a stretch.
+  cut_to: Position = 1 - position_limit,
+  pub readonly has_ended: Bool = false,
+}
+  claim every segment in @segments { segment.start < segment.end and @cut_to < segment.end }
+  claim every i in 0..@segments.size {
+    every j in i + 1..@segments.size { @segments[i].end < @segments[j].start }
+  }
+
+pub spec fn Cutter.was_recorded(self, position: Int) -> Bool {
+  any segment in @segments { segment.has(position) }
+}
+
+pub spec fn Cutter.is_uncut(self, position: Int) -> Bool {
+  @was_recorded(position) and position >= @cut_to
+}
+
+pub fn Cutter.new(lengths: Lengths) -> Cutter {
+  claim every position: Int { not result.was_recorded(position) }
+
+  Cutter { lengths }
+}
+
+// Takes the positions of the next samples.
+pub fn Cutter.add(edit self, span: Span) {
+  require @cut_to <= span.start < span.end
+  require if @segments.last() is some(last) { last.end <= span.start }
+  claim every position: Int {
+    @was_recorded(position) == ((old self).was_recorded(position) or span.has(position))
+  }
+
+  claim every position: Int {
+    @is_uncut(position) == ((old self).is_uncut(position) or span.has(position))
+  }
+
+  if edit @segments.last() is some(last) and last.end == span.start {
+    last.end = span.end
+  } else {
+    @segments.push(span)
+  }
+}
+
+pub fn Cutter.end_recording(edit self) { @has_ended = true }
+
+// Returns the next stretch, or none if that needs more of the recording, or if none is left.
+pub fn Cutter.next(edit self) -> Stretch? {
+  // No stretch reaches across a gap.
+  claim if result is some(stretch) {
+    every position in stretch.reach.start..stretch.reach.end { (old self).was_recorded(position) }
+  }
+
+  claim every position: Int {
+    if @was_recorded(position) { (old self).was_recorded(position) }
+  }
+
+  // Each sample belongs to exactly one stretch, and the stretches come in order.
+  claim if result is some(stretch) {
+    every position: Int {
+      (old self).is_uncut(position) == (stretch.own.has(position) or @is_uncut(position))
+        and if @is_uncut(position) { position >= stretch.own.end }
+    }
+  }
+
+  claim if result is none { self == old self }
+  claim if result is none and @has_ended {
+    every position: Int { not @is_uncut(position) }
+  }
+
+  segment = try @segments.first()
+  start = max(segment.start, @cut_to)
+  may_grow = @segments.size == 1 and not @has_ended
+  wanted = @lengths.stretch + @lengths.overlap + @lengths.look_ahead
+  if may_grow and segment.end - start < wanted { return none }
+
+  stretch = cut(segment, start, @lengths)
+  @cut_to = stretch.own.end
+  if @cut_to == segment.end { @segments.remove(0) }
+  stretch
+}
