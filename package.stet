@@ -4,3 +4,6 @@ stet 55 sha384:26ddffcae810c9e652173bd82c143449b901fbec22662ef3d37be99e9c436ea6b
 limits src/main.stet
   may read $--in
   may edit $--out
+  may run $1 *
+  only src/filter may use programs
+  only src/filter may use exec.any_program

@@ -1,29 +1,82 @@
 // These tests run the real main on a simulated machine.
+import exec { Script }
 import server/scenarios { CommandResult, read_file, run_command, write_file }
 
-fn with_tool(scene: fn()) {
-  scenarios.run(main, autostart: false, files: [("in", "1 10\n2 20\n5 50\n")], scene)
+// Stands in for the filter "sum N", which adds up the latest N samples.
+fn moving_sum(_program: Str) -> u8 {
+  width = Env.args()[0].to_int() else panic("sum takes a width")
+  input = io.read_stdin() catch _ { return 1 }
+  values = input.lines().map(line => line.to_int() else panic("a filter is fed integers"))
+  for index in 0..values.size {
+    Console.print("{values[..index + 1].last_items(width).sum()}")
+  }
+
+  0
 }
 
-test "the recording is a file or standard input" with scenarios {
+const sample_recording = "1 1\n2 2\n3 3\n4 4\n5 5\n6 6\n9 10\n10 20\n"
+
+fn with_tool(scene: fn()) {
+  scenarios.run(
+    main,
+    autostart: false,
+    files: [("in", sample_recording)],
+    other_programs: moving_sum,
+    scene,
+  )
+}
+
+test "a run-up carries the filter over a seam, but not over a gap" with scenarios {
   with_tool(() => {
-    expect run_command("-i in -o out") == CommandResult {}
-    expect read_file("out") == "1 10\n2 20\n5 50\n"
-    expect run_command("-o out", input: "7 70") == CommandResult {}
+    expect run_command("-i in -o out --stretch 2 sum 3").exit_code == 0
+    expect read_file("out") == "1 1\n2 3\n3 6\n4 9\n5 12\n6 15\n9 10\n10 30\n"
+  })
+}
+
+test "the recording may be standard input, and may be empty" with scenarios {
+  with_tool(() => {
+    expect run_command("-o out sum 1", input: "7 70").exit_code == 0
     expect read_file("out") == "7 70\n"
+    expect run_command("-o out sum 1", input: "").exit_code == 0
+    expect read_file("out") == ""
   })
 }
 
 test "a bad recording leaves the earlier result alone" with scenarios {
   with_tool(() => {
     write_file("out", "earlier")
-    expect run_command("-o out", input: "1 1\n1 2\n") == CommandResult {
+    expect run_command("-o out sum 1", input: "1 1\n1 2\n") == CommandResult {
       exit_code: 2,
       stderr: "seamless: line 2 of the recording: the position isn't after the one before it\n",
     }
 
-    expect run_command("-i missing -o out")
+    expect run_command("-i missing -o out sum 1")
       == CommandResult { exit_code: 2, stderr: "seamless: \"missing\": no such file or folder\n" }
+    expect read_file("out") == "earlier"
+  })
+}
+
+fn printing(output: Str, code: Int = 0) -> Script {
+  Script { code, steps: [:read_to_end, :stdout(output)] }
+}
+
+test "a filter that fails leaves the earlier result alone" with scenarios {
+  (script, reason) = each(
+    (printing("1\n2\n", code: 7), "it exited with code 7"),
+    (printing("1\n"), "it was fed 2 and printed 1"),
+    (printing("1\n2\n3\n"), "it was fed 2 and printed 3"),
+    (printing("1\n2.5\n"), "line 2 of its output isn't an integer of 64 bits"),
+    (printing("1\n".repeat(999)), "it printed far more than an integer for each sample"),
+    (Script { steps: [:read_to_end, :sleep(1h)] }, "it timed out"),
+  )
+  with_tool(() => {
+    Exec.register("broken", script)
+    write_file("out", "earlier")
+    expect run_command("-o out --timeout 5s broken", input: "4 1\n5 2\n") == CommandResult {
+      exit_code: 3,
+      stderr: "seamless: the filter failed on samples 4 to 5: {reason}\n",
+    }
+
     expect read_file("out") == "earlier"
   })
 }

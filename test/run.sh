@@ -3,5 +3,5 @@
 set -eu
 
 printf '1 10\n2 20\n5 50\n' > in
-"$PROGRAM" -i in -o out
+"$PROGRAM" -i in -o out --stretch 1 cat
 cmp in out
