@@ -1,0 +1,34 @@
+import ./stretches { Cutter, Lengths, Span }
+
+const rules = Rules { first_run_up: 2, tolerance: 1 }
+
+// Returns a stretch whose longest run-up is 7.
+fn second_stretch() -> Stretch {
+  var cutter = Cutter.new(Lengths { stretch: 10, max_run_up: 7, overlap: 2, look_ahead: 0 })
+  cutter.add(Span { start: 0, end: 99 })
+  _ = cutter.next()
+  cutter.next() else panic("there are 99 samples")
+}
+
+fn judge_one(left: [Int], outputs: [Int]) -> Verdict {
+  judge(left, second_stretch(), [Attempt { run_up: 7, outputs }], rules)
+}
+
+test "a difference of just the tolerance is accepted, and one more is flagged" {
+  expect judge_one([5, 5], [6, 4, 99]) == :accept(0)
+  expect judge_one([5, 5], each([7, 5, 5], [5, 3, 5])) == :flag(2)
+}
+
+test "the largest and the smallest value don't wrap around and agree" {
+  expect judge_one([Int.max_value()], [Int.min_value()]) == :flag(18_446_744_073_709_551_615)
+}
+
+test "the run-up doubles until it's the longest, and only then is the seam flagged" {
+  var attempts = List<Attempt>()
+  while judge([0], second_stretch(), attempts, rules) is :try_run_up(run_up) {
+    attempts.push(Attempt { run_up, outputs: [20 - run_up] })
+  }
+
+  expect attempts.map(attempt => attempt.run_up) == [2, 4, 7]
+  expect judge([0], second_stretch(), attempts, rules) == :flag(13)
+}
