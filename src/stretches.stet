@@ -37,6 +37,9 @@ pub type Stretch {
 pub fn Stretch.has_seam(self) -> Bool { @longest_run_up() > 0 }
 pub fn Stretch.longest_run_up(self) -> Int { @own.start - @reach.start }
 
+// Returns the positions whose results are kept: the stretch's own, and then its overlap.
+pub fn Stretch.kept(self) -> Span { Span { start: @own.start, end: @overlap.end } }
+
 // Returns the positions that the filter is fed.
 pub fn Stretch.feed(self, run_up: Length) -> Span {
   require run_up <= @longest_run_up()

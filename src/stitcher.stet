@@ -1,0 +1,128 @@
+// Holds the stretches that are being worked on, says which to run next, and gives them out in order
+// once their seams are decided. Runs may finish in any order.
+import ./recording { Block, Position }
+import ./seams { Attempt, Rules, agree }
+import ./stretches { Length, Stretch }
+
+pub data Job { stretch: Stretch, run_up: Length }
+
+// How a piece joins the one before it.
+pub type Seam = no_seam | accepted(run_up: Length) | unsettled(run_up: Length, difference: i128)
+
+// A stretch's part of the result.
+pub data Piece { block: Block, seam: Seam }
+
+type Slot { stretch: Stretch, attempts: List<Attempt> = [], is_running: Bool = false }
+  claim every attempt in @attempts { attempt.outputs.size == @stretch.kept().size() }
+
+pub type Stitcher {
+  rules: Rules,
+  slots: List<Slot> = [],
+  // What the run that supplied the latest piece made of the samples just after that piece.
+  left: Block = Block { start: 0, values: [] },
+}
+
+pub fn Stitcher.new(rules: Rules) -> Stitcher { Stitcher { rules } }
+
+pub fn Stitcher.stretch_count(self) -> Size { @slots.size }
+
+// Returns the first position that a job for any of these stretches could be fed.
+pub fn Stitcher.earliest_needed(self) -> Position? { @slots.first()?.stretch.reach.start }
+
+pub fn Stitcher.add(edit self, stretch: Stretch) { @slots.push(Slot { stretch }) }
+
+// Returns the earliest run that seems to be needed, and that hasn't been started.
+//
+// Only the first seam's left side is final. The others are judged by their neighbor's best attempt
+// so far, so that their reruns needn't take turns. A wrong guess only wastes a run or delays one,
+// since `next_piece` judges each seam again.
+pub fn Stitcher.start_job(edit self) -> Job? {
+  (index, run_up) = try @find_job()
+  @slots[index].is_running = true
+  Job { stretch: @slots[index].stretch, run_up }
+}
+
+fn Stitcher.find_job(self) -> (Size, Length)? {
+  var left: [Int] = @left.values
+  for index, slot in @slots {
+    verdict = seams.judge(left, slot.stretch, slot.attempts, @rules)
+    if verdict is :try_run_up(run_up) and not slot.is_running { return (index, run_up) }
+    best = if verdict is :accept(chosen) { chosen } else { slot.attempts.size - 1 }
+    left = if best < 0 { [] } else { slot.attempts[best].outputs[slot.stretch.own.size()..] }
+  }
+
+  none
+}
+
+// `outputs` is all that the filter printed.
+pub fn Stitcher.finish_job(edit self, job: Job, outputs: [Int]) {
+  require job.run_up <= job.stretch.longest_run_up()
+  require outputs.size == job.stretch.feed(job.run_up).size()
+
+  // The stretch is gone if an earlier attempt turned out to agree while this one was running.
+  edit slot = @slots.first_where(each => each.stretch == job.stretch) else return
+  kept = outputs[job.run_up..job.run_up + job.stretch.kept().size()]
+  slot.attempts.push(Attempt { run_up: job.run_up, outputs: kept })
+  slot.is_running = false
+}
+
+// Removes the first stretch and returns its piece, unless it needs another run.
+pub fn Stitcher.next_piece(edit self) -> Piece? {
+  // The piece has one value for each of the stretch's own samples, at the same positions.
+  claim if result is some(piece) {
+    spec stretch = (old @slots)[0].stretch
+    piece.block.start == stretch.own.start
+      and piece.block.values.size == stretch.own.size()
+      and @slots == (old @slots)[1..]
+  }
+
+  claim if result is none { self == old self }
+
+  // The next seam is judged against the very run that supplied this piece.
+  claim if result is some(piece) {
+    @left.start == piece.block.start + piece.block.values.size
+      and any attempt in (old @slots)[0].attempts {
+        attempt.outputs == piece.block.values + @left.values
+      }
+  }
+
+  claim if result is some(piece) {
+    spec stretch = (old @slots)[0].stretch
+    match piece.seam {
+      :no_seam => not stretch.has_seam()
+      :accepted(_) => (old @left).values.size > 0
+        and (old @left).start == piece.block.start
+        and agree((old @left).values, piece.block.values + @left.values, @rules.tolerance)
+      :unsettled(run_up, _) => run_up >= stretch.longest_run_up()
+        and not agree((old @left).values, piece.block.values + @left.values, @rules.tolerance)
+    }
+  }
+
+  // The harm: a join that isn't flagged never makes the trace jump by more than the tolerance.
+  claim if result is some(piece) and (old @slots)[0].stretch.has_seam() {
+    piece.seam is :unsettled(_, _)
+      or -@rules.tolerance <= piece.block.values[0] - (old @left).values[0] <= @rules.tolerance
+  }
+
+  slot = try @slots.first()
+  stretch = slot.stretch
+  if stretch.has_seam() and (@left.values.is_empty() or @left.start != stretch.own.start) {
+    panic("a stretch doesn't follow the one before it")
+  }
+
+  (chosen, seam): (Size, Seam) = match seams.judge(@left.values, stretch, slot.attempts, @rules) {
+    :try_run_up(_) => return none
+    :accept(index) => (index, :accepted(slot.attempts[index].run_up))
+    :flag(difference) => {
+      last = slot.attempts.size - 1
+      (last, :unsettled(slot.attempts[last].run_up, difference))
+    }
+  }
+
+  var values = @slots.remove(0).attempts[chosen].outputs
+  @left = Block { start: stretch.own.end, values: values.split_off(stretch.own.size()) }
+  Piece {
+    block: Block { start: stretch.own.start, values },
+    seam: if stretch.has_seam() { seam } else { :no_seam },
+  }
+}

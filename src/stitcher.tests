@@ -1,0 +1,61 @@
+import ./stretches { Cutter, Lengths, Span }
+
+// Returns a stitcher with three stretches of two samples. A run-up may be 1 or 2.
+fn three_stretches() -> Stitcher {
+  var cutter = Cutter.new(Lengths { stretch: 2, max_run_up: 2, overlap: 1, look_ahead: 0 })
+  var stitcher = Stitcher.new(Rules { first_run_up: 1, tolerance: 0 })
+  cutter.add(Span { start: 0, end: 6 })
+  cutter.end_recording()
+  while cutter.next() is some(stretch) { stitcher.add(stretch) }
+  stitcher
+}
+
+fn Stitcher.expect_job(edit self, start: Int, run_up: Int) -> Job {
+  job = @start_job() else panic("there's no job")
+  expect (job.stretch.own.start, job.run_up) == (start, run_up)
+  job
+}
+
+// Finishes a job as a filter would that prints only `value`.
+fn Stitcher.answer(edit self, job: Job, value: Int) {
+  @finish_job(job, List.filled(job.stretch.feed(job.run_up).size(), value))
+}
+
+fn Stitcher.pieces(edit self) -> List<(Int, Seam)> {
+  var found = List<(Int, Seam)>()
+  while @next_piece() is some(piece) { found.push((piece.block.values[0], piece.seam)) }
+  found
+}
+
+test "a rerun that changes a stretch reopens the seam after it" {
+  var stitcher = three_stretches()
+  jobs = [stitcher.expect_job(0, 0), stitcher.expect_job(2, 1), stitcher.expect_job(4, 1)]
+  stitcher.answer(jobs[2], 8)
+  stitcher.answer(jobs[1], 8)
+  expect stitcher.start_job() is none and stitcher.pieces() == []
+
+  stitcher.answer(jobs[0], 5)
+  stitcher.answer(stitcher.expect_job(2, 2), 5)
+  expect stitcher.pieces() == [(5, :no_seam), (5, :accepted(2))]
+
+  stitcher.answer(stitcher.expect_job(4, 2), 6)
+  expect stitcher.pieces() == [(6, :unsettled(2, 1))]
+}
+
+test "reruns don't take turns, and one that wasn't needed changes nothing" {
+  var stitcher = three_stretches()
+  for (start, run_up, value) in [(0, 0, 5), (2, 1, 8)] {
+    stitcher.answer(stitcher.expect_job(start, run_up), value)
+  }
+
+  needed = stitcher.expect_job(2, 2)
+  stitcher.answer(stitcher.expect_job(4, 1), 5)
+  wasted = stitcher.expect_job(4, 2)
+
+  wasted_ends_first = each(true, false)
+  if wasted_ends_first { stitcher.answer(wasted, 9) }
+  stitcher.answer(needed, 5)
+  expect stitcher.pieces() == [(5, :no_seam), (5, :accepted(2)), (5, :accepted(1))]
+  if not wasted_ends_first { stitcher.answer(wasted, 9) }
+  expect stitcher.stretch_count() == 0 and stitcher.start_job() is none
+}
