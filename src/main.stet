@@ -1,10 +1,14 @@
 // seamless [OPTIONS] --out RESULT FILTER [ARGUMENT...]
 //
-// Runs FILTER on overlapping stretches of a recording, and joins what it prints into RESULT.
+// Runs FILTER on overlapping stretches of a recording, and joins what it prints into RESULT. The
+// recording's gaps and the seams that never settled are listed on standard output.
 import cli
 import io
+import system
 import ./filter { Filter, FilterFailed }
 import ./pipeline
+import ./report { Report }
+import ./seams { Rules, Tolerance }
 import ./source { Source }
 import ./stretches { Length, Lengths, PositiveLength }
 
@@ -13,13 +17,15 @@ data Options {
   recording: cli.File?,  // lines of "POSITION VALUE" (default: standard input)
   result: cli.File,  // where to save the filtered samples
   stretch: PositiveLength = 500_000,  // how much of the result each filter supplies
+  run_up: PositiveLength = 10_000,  // the first run-up to try, which doubles for each rerun
   max_run_up: PositiveLength = 640_000,  // the longest run-up to try
   overlap: PositiveLength = 1000,  // how much is compared after each seam
+  tolerance: Tolerance = 0,  // how far apart the two sides of a seam may be
   look_ahead: Length = 0,  // how much more to feed a filter that uses later samples
   timeout: Timeout?,  // the time limit for each run of the filter (default: none)
   filter: cli.Setting,  // reads an integer on each line, and prints one for each
   arguments: cli.Rest,  // the filter's arguments
-}
+} where run_up <= max_run_up, "--run-up is above --max-run-up"
 
 Options is cli.Cli {
   recording as "-i --in RECORDING"
@@ -30,10 +36,11 @@ Options is cli.Cli {
 
 type Timeout = Duration where it > 0s, "has to be above 0"
 
+const exit_unsettled: u8 = 1
 const exit_trouble: u8 = 2
 const exit_filter_failed: u8 = 3
 
-fn run(options: Options) {
+fn run(options: Options) -> Report {
   lengths = Lengths {
     stretch: options.stretch,
     max_run_up: options.max_run_up,
@@ -47,19 +54,25 @@ fn run(options: Options) {
     timeout: options.timeout else forever,
   }
 
+  rules = Rules { first_run_up: options.run_up, tolerance: options.tolerance }
+
+  // The list is printed inside the save, so that no result appears whose list was lost.
+  var report = Report.new()
   io.save_with(options.result.path(), save => {
-    pipeline.run(Source.new(io.reader_or_stdin(options.recording?.path()), lengths), filter, save)
+    source = Source.new(io.reader_or_stdin(options.recording?.path()), lengths)
+    report = pipeline.run(source, filter, rules, save)
   })
+
+  report
 }
 
 fn main() -> u8 {
   options = cli.read<Options>("seamless") catch e { return cli.report(e) }
-  run(options) catch e {
-    return io.report(
-      if e is FilterFailed(_) { exit_filter_failed } else { exit_trouble },
-      "seamless: {e}",
-    )
+  report = run(options) catch e {
+    exit_code = if e is FilterFailed(_) { exit_filter_failed } else { exit_trouble }
+    return io.report(exit_code, "seamless: {e}")
   }
 
-  0
+  exit_code: u8 = if report.unsettled_seams > 0 { exit_unsettled } else { 0 }
+  io.report(exit_code, "seamless: {system.unquoted_line(report.summary())}")
 }

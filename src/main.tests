@@ -28,8 +28,40 @@ fn with_tool(scene: fn()) {
 
 test "a run-up carries the filter over a seam, but not over a gap" with scenarios {
   with_tool(() => {
-    expect run_command("-i in -o out --stretch 2 sum 3").exit_code == 0
+    expect run_command("-i in -o out --stretch 2 --run-up 1 sum 3") == CommandResult {
+      stdout: "gap 7 8\n",
+      stderr: "seamless: 8 samples, 1 gap, 2 seams accepted (longest run-up 2), 0 unsettled\n",
+    }
+
     expect read_file("out") == "1 1\n2 3\n3 6\n4 9\n5 12\n6 15\n9 10\n10 30\n"
+  })
+}
+
+test "a seam that never settles is listed, and its samples are still written" with scenarios {
+  with_tool(() => {
+    expect run_command("-i in -o out --stretch 3 --run-up 1 --max-run-up 2 sum 99")
+      == CommandResult {
+        exit_code: 1,
+        stdout: "unsettled 4 difference 1 run-up 2\ngap 7 8\n",
+        stderr: "seamless: 8 samples, 1 gap, 0 seams accepted, 1 unsettled\n",
+      }
+
+    expect read_file("out") == "1 1\n2 3\n3 6\n4 9\n5 14\n6 20\n9 10\n10 30\n"
+  })
+}
+
+test "options that make no sense are refused" with scenarios {
+  option = each(
+    "--stretch 0",
+    "--overlap 0",
+    "--run-up 0",
+    "--max-run-up 5",
+    "--tolerance=-1",
+    "--timeout 0s",
+  )
+  with_tool(() => {
+    expect run_command("-i in -o out {option} sum 1").exit_code == 2
+    expect read_file("out") is none
   })
 }
 

@@ -1,16 +1,33 @@
 // Takes each stretch from the recording, through the filter, to the result.
 import io
 import ./filter { Filter }
-import ./recording { Block }
+import ./report { Report }
+import ./seams { Rules }
 import ./source { Source }
+import ./stitcher { Stitcher }
 
-pub fn run(take source: Source, filter: Filter, save: fn([u8]) fails io.Error) {
+// Passes the result to `save`, and prints the list of gaps and unsettled seams as it finds them.
+pub fn run(
+  take source: Source,
+  filter: Filter,
+  rules: Rules,
+  save: fn([u8]) fails io.Error,
+) -> Report {
+  var stitcher = Stitcher.new(rules), report = Report.new()
   while source.next_stretch() is some(stretch) {
+    stitcher.add(stretch)
     source.forget_before(stretch.reach.start)
-    run_up = stretch.longest_run_up()
-    feed = stretch.feed(run_up)
-    outputs = filter.run(feed, source.values(feed))
-    own = outputs[run_up..run_up + stretch.own.size()]
-    save(Block { start: stretch.own.start, values: own }.lines())
+    while stitcher.start_job() is some(job) {
+      feed = job.stretch.feed(job.run_up)
+      stitcher.finish_job(job, filter.run(feed, source.values(feed)))
+    }
+
+    while stitcher.next_piece() is some(piece) {
+      findings = report.note(piece)
+      if not findings.is_empty() { io.write_stdout(findings) }
+      save(piece.block.lines())
+    }
   }
+
+  report
 }
