@@ -3,10 +3,11 @@
 // Runs FILTER on overlapping stretches of a recording, and joins what it prints into RESULT. The
 // recording's gaps and the seams that never settled are listed on standard output.
 import cli
+import cores
 import io
 import system
 import ./filter { Filter, FilterFailed }
-import ./pipeline
+import ./pipeline { Pipeline, WorkerCount }
 import ./report { Report }
 import ./seams { Rules, Tolerance }
 import ./source { Source }
@@ -16,6 +17,7 @@ import ./stretches { Length, Lengths, PositiveLength }
 data Options {
   recording: cli.File?,  // lines of "POSITION VALUE" (default: standard input)
   result: cli.File,  // where to save the filtered samples
+  jobs: WorkerCount?,  // how many filters run at once (default: one for each CPU)
   stretch: PositiveLength = 500_000,  // how much of the result each filter supplies
   run_up: PositiveLength = 10_000,  // the first run-up to try, which doubles for each rerun
   max_run_up: PositiveLength = 640_000,  // the longest run-up to try
@@ -30,6 +32,7 @@ data Options {
 Options is cli.Cli {
   recording as "-i --in RECORDING"
   result as "-o --out RESULT"
+  jobs as "-j --jobs"
   filter as "FILTER"
   arguments as "ARGUMENT"
 }
@@ -60,7 +63,8 @@ fn run(options: Options) -> Report {
   var report = Report.new()
   io.save_with(options.result.path(), save => {
     source = Source.new(io.reader_or_stdin(options.recording?.path()), lengths)
-    report = pipeline.run(source, filter, rules, save)
+    var pipeline = Pipeline.new(source, rules, options.jobs else cores.count())
+    report = pipeline.run(filter, save)
   })
 
   report

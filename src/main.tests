@@ -1,16 +1,16 @@
 // These tests run the real main on a simulated machine.
 import exec { Script }
+import tasks
 import server/scenarios { CommandResult, read_file, run_command, write_file }
+import ./model { Case }
 
-// Stands in for the filter "sum N", which adds up the latest N samples.
+// Stands in for the filter "sum N [AHEAD]", which adds up the latest N samples and the next AHEAD.
 fn moving_sum(_program: Str) -> u8 {
-  width = Env.args()[0].to_int() else panic("sum takes a width")
+  numbers = Env.args().map(word => word.to_int() else panic("sum takes numbers"))
   input = io.read_stdin() catch _ { return 1 }
   values = input.lines().map(line => line.to_int() else panic("a filter is fed integers"))
-  for index in 0..values.size {
-    Console.print("{values[..index + 1].last_items(width).sum()}")
-  }
-
+  _ = tasks.sleep(100ms * values.sum().floor_mod(7))  // This makes runs end out of order.
+  for sum in model.sums(values, numbers[0], numbers.get(1) else 0) { Console.print("{sum}") }
   0
 }
 
@@ -50,8 +50,32 @@ test "a seam that never settles is listed, and its samples are still written" wi
   })
 }
 
+test "the result and the list match a plain model, for any number of jobs" (
+  case: Case,
+  jobs: model.Small,
+) with scenarios {
+  expected = case.expected()
+  with_tool(() => {
+    ran = run_command("-o out -j {jobs} {case.arguments()}", input: case.recording())
+    expect ran.stdout == expected.list
+    expect read_file("out") == expected.result
+    expect ran.exit_code == Int(expected.list.contains("unsettled"))
+  })
+}
+
+test "--jobs filters run at once, and no more" with scenarios {
+  (jobs, seconds) = each((1, 60), (2, 30), (4, 20), (6, 10))
+  with_tool(() => {
+    Exec.register("slow", Script { steps: [:read_to_end, :sleep(10s), :stdout("0\n")] })
+    started = Clock.monotonic()
+    ran = run_command("-o out -j {jobs} slow", input: "0 0\n2 0\n4 0\n6 0\n8 0\n10 0\n")
+    expect ran.exit_code == 0 and (Clock.monotonic() - started).seconds() == seconds
+  })
+}
+
 test "options that make no sense are refused" with scenarios {
   option = each(
+    "--jobs 0",
     "--stretch 0",
     "--overlap 0",
     "--run-up 0",

@@ -1,33 +1,92 @@
-// Takes each stretch from the recording, through the filter, to the result.
+// Takes each stretch from the recording, through a filter process, to the result. One task owns all
+// the state, and hands runs to worker tasks that each tend one process at a time.
 import io
+import queue { Queue, Request, Response }
+import tasks
 import ./filter { Filter }
 import ./report { Report }
 import ./seams { Rules }
 import ./source { Source }
-import ./stitcher { Stitcher }
+import ./stitcher { Job, Stitcher }
+
+pub type WorkerCount = Int where 1 <= it <= 65_536
+
+// Later stretches go ahead while an early one is rerun. This bounds how far, and so the memory.
+const stretches_per_worker = 4
+
+// A job with the samples to feed the filter, or on its way back, with those that the filter
+// printed.
+data Batch { job: Job, values: List<Int> }
+
+shared port Waiting = Queue<Batch> { handle }
+shared port Finished = Queue<Batch> { handle }
+
+fn waiting(take request: Request<Batch>) -> Response<Batch> { Waiting.handle(request) }
+fn finished(take request: Request<Batch>) -> Response<Batch> { Finished.handle(request) }
+
+pub type Pipeline {
+  source: Source,
+  stitcher: Stitcher,
+  workers: WorkerCount,
+  jobs_out: Int = 0,
+  report: Report = Report.new(),
+}
+
+pub fn Pipeline.new(take source: Source, rules: Rules, workers: WorkerCount) -> Pipeline {
+  Pipeline { source, stitcher: Stitcher.new(rules), workers }
+}
 
 // Passes the result to `save`, and prints the list of gaps and unsettled seams as it finds them.
-pub fn run(
-  take source: Source,
-  filter: Filter,
-  rules: Rules,
-  save: fn([u8]) fails io.Error,
-) -> Report {
-  var stitcher = Stitcher.new(rules), report = Report.new()
-  while source.next_stretch() is some(stretch) {
-    stitcher.add(stretch)
-    source.forget_before(stretch.reach.start)
-    while stitcher.start_job() is some(job) {
-      feed = job.stretch.feed(job.run_up)
-      stitcher.finish_job(job, filter.run(feed, source.values(feed)))
-    }
+// The first failure stops every filter.
+pub fn Pipeline.run(edit self, filter: Filter, save: fn([u8]) fails io.Error) -> Report {
+  workers = @workers
+  with Waiting = Queue<Batch>.new(workers), Finished = Queue<Batch>.new(workers) {
+    _ = tasks.all(() => @coordinate(save), () => tasks.each_index(workers, _ => work(filter)))
+  }
 
-    while stitcher.next_piece() is some(piece) {
-      findings = report.note(piece)
+  @report
+}
+
+fn work(filter: Filter) {
+  while queue.pop(waiting) is :ok(Batch { job, values }) {
+    outputs = filter.run(job.feed(), values)
+    if not queue.put(finished, Batch { job, values: outputs }) { fail NoAnswer {} }
+  }
+}
+
+fn Pipeline.coordinate(edit self, save: fn([u8]) fails io.Error) {
+  loop {
+    @start_jobs()
+    if @stitcher.next_piece() is some(piece) {
+      findings = @report.note(piece)
       if not findings.is_empty() { io.write_stdout(findings) }
       save(piece.block.lines())
+    } else if @jobs_out > 0 {
+      :ok(Batch { job, values }) = queue.pop(finished) else fail NoAnswer {}
+      @jobs_out -= 1
+      @stitcher.finish_job(job, values)
+    } else {
+      break
     }
   }
 
-  report
+  if @stitcher.stretch_count() > 0 { panic("a stretch is undecided, but needs no run") }
+  queue.close(waiting)
+}
+
+// Gives each idle worker a job. Reruns come first, and more is read only when none is needed.
+fn Pipeline.start_jobs(edit self) {
+  while @jobs_out < @workers {
+    if @stitcher.start_job() is some(job) {
+      batch = Batch { job, values: @source.values(job.feed()) }
+      if not queue.put(waiting, batch) { fail NoAnswer {} }
+      @jobs_out += 1
+      continue
+    }
+
+    if @stitcher.stretch_count() >= stretches_per_worker * @workers { return }
+    stretch = @source.next_stretch() else return
+    @stitcher.add(stretch)
+    @source.forget_before(@stitcher.earliest_needed() else panic("a stretch was just added"))
+  }
 }

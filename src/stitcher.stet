@@ -2,9 +2,11 @@
 // once their seams are decided. Runs may finish in any order.
 import ./recording { Block, Position }
 import ./seams { Attempt, Rules, agree }
-import ./stretches { Length, Stretch }
+import ./stretches { Length, Span, Stretch }
 
 pub data Job { stretch: Stretch, run_up: Length }
+
+pub fn Job.feed(self) -> Span { @stretch.feed(@run_up) }
 
 // How a piece joins the one before it.
 pub type Seam = no_seam | accepted(run_up: Length) | unsettled(run_up: Length, difference: i128)
@@ -57,7 +59,7 @@ fn Stitcher.find_job(self) -> (Size, Length)? {
 // `outputs` is all that the filter printed.
 pub fn Stitcher.finish_job(edit self, job: Job, outputs: [Int]) {
   require job.run_up <= job.stretch.longest_run_up()
-  require outputs.size == job.stretch.feed(job.run_up).size()
+  require outputs.size == job.feed().size()
 
   // The stretch is gone if an earlier attempt turned out to agree while this one was running.
   edit slot = @slots.first_where(each => each.stretch == job.stretch) else return

@@ -1,4 +1,4 @@
-import ./stretches { Cutter, Lengths, Span }
+import ./stretches { Cutter, Lengths }
 
 // Returns a stitcher with three stretches of two samples. A run-up may be 1 or 2.
 fn three_stretches() -> Stitcher {
@@ -18,7 +18,7 @@ fn Stitcher.expect_job(edit self, start: Int, run_up: Int) -> Job {
 
 // Finishes a job as a filter would that prints only `value`.
 fn Stitcher.answer(edit self, job: Job, value: Int) {
-  @finish_job(job, List.filled(job.stretch.feed(job.run_up).size(), value))
+  @finish_job(job, List.filled(job.feed().size(), value))
 }
 
 fn Stitcher.pieces(edit self) -> List<(Int, Seam)> {

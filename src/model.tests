@@ -1,0 +1,114 @@
+// A slow and plain version of the whole program, which shares no code with it.
+
+pub type Small = Int where 1 <= it <= 6
+type Tiny = Int where 0 <= it <= 2
+
+// With so few values, the two sides of a seam often agree by chance, and differ by just one.
+type Value = Int where -2 <= it <= 2
+
+type Entry { value: Value, roll: u8 }
+
+// A recording, the options, and a filter that adds up `width` samples and `ahead` later ones.
+pub type Case {
+  entries: List<Entry>,
+  stretch: Small,
+  run_up: Small,
+  extra_run_up: Small,
+  overlap: Small,
+  look_ahead: Tiny,
+  tolerance: Tiny,
+  width: Small,
+  ahead: Tiny,
+}
+
+pub data Expected { result: Text = "", list: Text = "" }
+
+pub fn sums(values: [Int], width: Int, ahead: Int) -> List<Int> {
+  List.filled_by(
+    values.size,
+    i => values[max(i + 1 - width, 0)..min(i + 1 + ahead, values.size)].sum(),
+  )
+}
+
+fn Case.max_run_up(self) -> Int { @run_up + @extra_run_up - 1 }
+
+pub fn Case.arguments(self) -> Text {
+  lengths = "--stretch {@stretch} --overlap {@overlap} --look-ahead {@look_ahead}"
+  run_ups = "--run-up {@run_up} --max-run-up {@max_run_up()}"
+  "{lengths} {run_ups} --tolerance {@tolerance} sum {@width * @width} {@ahead}"
+}
+
+// Returns the first position and the values of each part that has no gap.
+fn Case.segments(self) -> List<(Int, List<Int>)> {
+  var segments = List<(Int, List<Int>)>(), position = -5
+  for entry in @entries {
+    missing = if entry.roll % 16 == 7 { 1 + Int(entry.roll) / 100 } else { 0 }
+    position += 1 + missing
+    if segments.is_empty() or missing > 0 { segments.push((position, [])) }
+    segments[segments.size - 1].1.push(entry.value)
+  }
+
+  segments
+}
+
+pub fn Case.recording(self) -> Text {
+  var text = ""
+  for (first, values) in @segments() {
+    for offset, value in values { text.add("{first + offset} {value}\n") }
+  }
+
+  text
+}
+
+pub fn Case.expected(self) -> Expected {
+  var expected = Expected {}, previous_end: Int? = none
+  for (first, values) in @segments() {
+    if previous_end is some(end) { expected.list.add("gap {end} {first - 1}\n") }
+    previous_end = first + values.size
+    @filter_segment(first, values, edit expected)
+  }
+
+  expected
+}
+
+fn Case.filter_segment(self, first: Int, values: [Int], edit expected: Expected) {
+  var previous = Map<Int, Int>()
+  for start in 0..values.size by @stretch {
+    var run_up: Int = @run_up
+    loop {
+      outputs = @outputs(values, max(start - run_up, 0), start + @stretch + @overlap + @look_ahead)
+      var worst = 0
+      for at in start..min(start + @overlap, values.size) {
+        if start > 0 { worst = max(worst, (outputs[at] - previous[at]).abs()) }
+      }
+
+      if worst > @tolerance and run_up < min(start, @max_run_up()) {
+        run_up = min(2 * run_up, @max_run_up())
+        continue
+      }
+
+      if worst > @tolerance {
+        expected.list.add(
+          "unsettled {first + start} difference {worst} run-up {min(run_up, start)}\n"
+        )
+      }
+
+      for at in start..min(start + @stretch, values.size) {
+        expected.result.add("{first + at} {outputs[at]}\n")
+      }
+
+      previous = outputs
+      break
+    }
+  }
+}
+
+// Filters the values from `from` up to `to`, and returns the outputs by their indexes.
+fn Case.outputs(self, values: [Int], from: Int, to: Int) -> Map<Int, Int> {
+  var outputs = Map<Int, Int>()
+  for offset, sum in sums(values[from..min(to, values.size)], @width * @width, @ahead) {
+    outputs[from + offset] = sum
+  }
+
+  outputs
+}
