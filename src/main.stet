@@ -4,8 +4,11 @@
 // recording's gaps and the seams that never settled are listed on standard output.
 import cli
 import cores
+import error
 import io
+import sockets
 import system
+import tasks
 import ./filter { Filter, FilterFailed }
 import ./pipeline { Pipeline, WorkerCount }
 import ./report { Report }
@@ -43,6 +46,22 @@ const exit_unsettled: u8 = 1
 const exit_trouble: u8 = 2
 const exit_filter_failed: u8 = 3
 
+// Opens the recording, unless saving the result would replace it.
+fn open_recording(recording: Path?, result: Path) -> io.Reader {
+  refusal: error.Sentence = "--out is the recording, which would be lost"
+  if recording is some(path) {
+    error.check(not io.is_same_file(path, result), refusal)
+    return io.reader(path)
+  }
+
+  redirected = io.open_stdin() else return io.stdin()
+  if io.stat(result) is some(saved) {
+    error.check(not saved.is_same_file(redirected.stat()), refusal)
+  }
+
+  redirected.into_reader()
+}
+
 fn run(options: Options) -> Report {
   lengths = Lengths {
     stretch: options.stretch,
@@ -58,25 +77,33 @@ fn run(options: Options) -> Report {
   }
 
   rules = Rules { first_run_up: options.run_up, tolerance: options.tolerance }
+  input = open_recording(options.recording?.path(), options.result.path())
+  var pipeline = Pipeline.new(Source.new(input, lengths), rules, options.jobs else cores.count())
 
   // The list is printed inside the save, so that no result appears whose list was lost.
   var report = Report.new()
-  io.save_with(options.result.path(), save => {
-    source = Source.new(io.reader_or_stdin(options.recording?.path()), lengths)
-    var pipeline = Pipeline.new(source, rules, options.jobs else cores.count())
-    report = pipeline.run(filter, save)
-  })
+  io.save_with(options.result.path(), save => { report = pipeline.run(filter, save) })
 
   report
 }
 
-fn main() -> u8 {
-  options = cli.read<Options>("seamless") catch e { return cli.report(e) }
+fn run_and_report(options: Options) -> u8 {
   report = run(options) catch e {
+    if tasks.is_canceled() { return io.report(exit_trouble, "seamless: interrupted") }
     exit_code = if e is FilterFailed(_) { exit_filter_failed } else { exit_trouble }
     return io.report(exit_code, "seamless: {e}")
   }
 
   exit_code: u8 = if report.unsettled_seams > 0 { exit_unsettled } else { 0 }
   io.report(exit_code, "seamless: {system.unquoted_line(report.summary())}")
+}
+
+fn main() -> u8 {
+  options = cli.read<Options>("seamless") catch e { return cli.report(e) }
+
+  // A signal cancels the run, which then stops its filters and removes the unfinished result.
+  (exit_code, received) =
+    sockets.until_signal([:int, :term, :hup], 5s, () => run_and_report(options))
+  if received is some(signal) { Signals.exit_with_signal(signal) }
+  exit_code
 }

@@ -1,7 +1,9 @@
 // These tests run the real main on a simulated machine.
 import exec { Script }
 import tasks
-import server/scenarios { CommandResult, read_file, run_command, write_file }
+import server/scenarios {
+  CommandResult, check_all_or_nothing, read_file, run_command, start_command, write_file,
+}
 import ./model { Case }
 
 // Stands in for the filter "sum N [AHEAD]", which adds up the latest N samples and the next AHEAD.
@@ -15,6 +17,7 @@ fn moving_sum(_program: Str) -> u8 {
 }
 
 const sample_recording = "1 1\n2 2\n3 3\n4 4\n5 5\n6 6\n9 10\n10 20\n"
+const sums_of_three = "1 1\n2 3\n3 6\n4 9\n5 12\n6 15\n9 10\n10 30\n"
 
 fn with_tool(scene: fn()) {
   scenarios.run(
@@ -33,7 +36,7 @@ test "a run-up carries the filter over a seam, but not over a gap" with scenario
       stderr: "seamless: 8 samples, 1 gap, 2 seams accepted (longest run-up 2), 0 unsettled\n",
     }
 
-    expect read_file("out") == "1 1\n2 3\n3 6\n4 9\n5 12\n6 15\n9 10\n10 30\n"
+    expect read_file("out") == sums_of_three
   })
 }
 
@@ -134,5 +137,47 @@ test "a filter that fails leaves the earlier result alone" with scenarios {
     }
 
     expect read_file("out") == "earlier"
+  })
+}
+
+test "the result never replaces the recording" with scenarios {
+  with_tool(() => {
+    expect run_command("-i in -o ./in sum 2") == CommandResult {
+      exit_code: 2,
+      stderr: "seamless: --out is the recording, which would be lost\n",
+    }
+
+    expect read_file("in") == sample_recording
+  })
+}
+
+test "a signal at any moment leaves the earlier result or the whole new one" with scenarios {
+  delay = 250ms * each(0..12)
+  with_tool(() => {
+    write_file("out", "earlier")
+    process = start_command("-i in -o out -j 2 --stretch 2 --run-up 1 sum 3")
+    _ = tasks.sleep(delay)
+    process.signal(:term)
+    exit_code = process.wait_for_exit(3s)
+    if read_file("out") == "earlier" {
+      expect exit_code == 143
+    } else {
+      expect read_file("out") == sums_of_three and process.stdout() == "gap 7 8\n"
+    }
+  })
+}
+
+test "no result is saved if its list can't be printed" with scenarios {
+  with_tool(() => {
+    process = start_command("-i in -o out sum 3")
+    process.close_output()
+    expect process.wait_for_exit(1m) == 2 and read_file("out") is none
+  })
+}
+
+test "a kill, a power loss or a failing disk leaves no partial result" with scenarios {
+  with_tool(() => {
+    write_file("out", "earlier")
+    check_all_or_nothing("-i in -o out -j 2 --stretch 3 sum 3")
   })
 }

@@ -1,0 +1,72 @@
+#!/bin/sh
+# However a run ends early, the earlier result stays, and no process of a filter's lives on.
+set -eu
+
+complain() { echo "$1"; exit 1; }
+
+# Waits up to 20 seconds for a command to succeed.
+eventually() {
+  for _ in $(seq 200); do
+    if "$@"; then return; fi
+    sleep 0.1
+  done
+  complain "gave up waiting for: $*"
+}
+
+have_started() { [ "$(wc -l < pids)" -ge "$1" ]; }
+have_ended() {
+  for pid in $(cat pids); do
+    if grep -qs '^State:.[^Z]' "/proc/$pid/status"; then return 1; fi
+  done
+}
+
+# Starts a child that never answers. On the sample 0, it fails once the file "fail" exists.
+cat > filter <<'END'
+read -r sample
+sleep 60 &
+echo $! >> pids
+if [ "$sample" = 0 ]; then
+  until [ -e fail ]; do sleep 0.1; done
+  kill $!
+  wait
+  exit 9
+fi
+wait
+END
+
+printf '0 0\n2 2\n4 4\n' > in
+mkdir results
+echo earlier > results/out
+
+start() {
+  : > pids
+  "$PROGRAM" -i in -o results/out -j 3 "$@" sh filter &
+  program=$!
+  eventually have_started 3
+}
+
+expect_end() {
+  code=0
+  wait "$program" || code=$?
+  [ "$code" = "$1" ] || complain "expected exit code $1, but got $code"
+  [ "$(cat results/out)" = earlier ] || complain "the earlier result was changed"
+  eventually have_ended
+}
+
+start
+kill -TERM "$program"
+expect_end 143
+
+start --timeout 3s
+expect_end 3
+
+start
+touch fail
+expect_end 3
+rm fail
+
+[ "$(ls -A results)" = out ] || complain "a temporary file was left behind"
+
+start
+kill -KILL "$program"
+expect_end 137
