@@ -1,4 +1,5 @@
 // Runs the user's filter: a program that reads an integer on each line, and prints one for each.
+import cores
 import exec
 import system
 import ./stretches { Span }
@@ -41,7 +42,12 @@ const max_bytes_per_sample = 256
 pub fn Filter.run(self, feed: Span, values: [Int]) -> List<Int> {
   claim if succeeds { result.size == values.size }
 
-  decode(@pipe(encode(values), values.size * max_bytes_per_sample), values.size) catch fault {
+  // Text is converted on other threads, so that this one can keep every filter's pipes moving.
+  {
+    input = cores.compute(() => encode(values)) else fail NoAnswer {}
+    output = @pipe(input, values.size * max_bytes_per_sample)
+    cores.compute(() => decode(output, values.size)) else fail NoAnswer {}
+  } catch Fault(fault) {
     fail FilterFailed { feed, fault }
   }
 }

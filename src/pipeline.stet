@@ -1,9 +1,11 @@
 // Takes each stretch from the recording, through a filter process, to the result. One task owns all
 // the state, and hands runs to worker tasks that each tend one process at a time.
+import cores
 import io
 import queue { Queue, Request, Response }
 import tasks
 import ./filter { Filter }
+import ./recording { Block }
 import ./report { Report }
 import ./seams { Rules }
 import ./source { Source }
@@ -13,6 +15,8 @@ pub type WorkerCount = Int where 1 <= it <= 65_536
 
 // Later stretches go ahead while an early one is rerun. This bounds how far, and so the memory.
 const stretches_per_worker = 4
+
+const samples_per_part = 1 << 14
 
 // A job with the samples to feed the filter, or on its way back, with those that the filter
 // printed.
@@ -60,7 +64,7 @@ fn Pipeline.coordinate(edit self, save: fn([u8]) fails io.Error) {
     if @stitcher.next_piece() is some(piece) {
       findings = @report.note(piece)
       if not findings.is_empty() { io.write_stdout(findings) }
-      save(piece.block.lines())
+      for part in format(piece.block) { save(part) }
     } else if @jobs_out > 0 {
       :ok(Batch { job, values }) = queue.pop(finished) else fail NoAnswer {}
       @jobs_out -= 1
@@ -89,4 +93,11 @@ fn Pipeline.start_jobs(edit self) {
     @stitcher.add(stretch)
     @source.forget_before(@stitcher.earliest_needed() else panic("a stretch was just added"))
   }
+}
+
+// Returns the block's lines, in parts that several cores have worked on.
+fn format(block: Block) -> List<List<u8>> {
+  size = block.values.size
+  starts = List.filled_by(size.ceil_div(samples_per_part), part => part * samples_per_part)
+  cores.map(starts, start => block.lines(start, min(start + samples_per_part, size)))
 }

@@ -26,50 +26,64 @@ BadLine is Shown {
 
 const separator = ascii_set(" \t")
 
-// Reads a recording a piece at a time. `earliest` is the lowest position that may come next.
-pub type Parser { line_number: Int = 0, earliest: Int = -position_limit }
+// Whole lines of a recording, and the number of the first of them.
+pub data Excerpt { first_line: Int, text: List<u8> }
 
-pub fn Parser.new() -> Parser { Parser {} }
+// An excerpt's samples, and the number of the line that has the first one.
+pub data Parsed { blocks: List<Block> = [], first_sample_line: Int = 0 }
 
-// Returns the samples in the next lines, which have to be whole ones.
-pub fn Parser.parse(edit self, lines: [u8]) -> List<Block> {
-  var blocks = List<Block>()
-  for line in lines.lines() {
-    @line_number += 1
-    (position, value) = @parse_line(line) else continue
-    if position < @earliest { fail @refusal(:out_of_order) }
-    if blocks.is_empty() or position > @earliest {
-      blocks.push(Block { start: position, values: [] })
+// Excerpts are parsed independently, so that several cores can do it. Then call `check_follows`.
+pub fn Excerpt.parse(self) -> Parsed {
+  var parsed = Parsed {}, next_position = 0
+  for offset, line in @text.lines() {
+    line_number = @first_line + offset
+    (position, value) = parse_line(line, line_number) else continue
+    if parsed.blocks.is_empty() {
+      parsed.first_sample_line = line_number
+    } else if position < next_position {
+      fail BadLine { line_number, problem: :out_of_order }
     }
 
-    blocks[blocks.size - 1].values.push(value)
-    @earliest = position + 1
+    if parsed.blocks.is_empty() or position > next_position {
+      parsed.blocks.push(Block { start: position, values: [] })
+    }
+
+    parsed.blocks[parsed.blocks.size - 1].values.push(value)
+    next_position = position + 1
   }
 
-  blocks
+  parsed
+}
+
+// `end` is the position just past the last sample of the earlier excerpts.
+pub fn Parsed.check_follows(self, end: Int) {
+  if @blocks.first() is some(block) and block.start < end {
+    fail BadLine { line_number: @first_sample_line, problem: :out_of_order }
+  }
 }
 
 // Returns the position and the value, or none for a blank line or a comment.
-fn Parser.parse_line(self, line: [u8]) -> (Position, Int)? {
+fn parse_line(line: [u8], line_number: Int) -> (Position, Int)? {
   text = line.trim()
   if text.is_empty() or text[0] == '#' { return none }
-  split = text.find_in(separator) else fail @refusal(:not_a_sample)
-  position = text[..split].to_int() else fail @refusal(:not_a_sample)
-  value = text[split..].trim().to_int() else fail @refusal(:not_a_sample)
-  if not (-position_limit < position < position_limit) { fail @refusal(:far_position) }
+  not_a_sample = BadLine { line_number, problem: :not_a_sample }
+  split = text.find_in(separator) else fail not_a_sample
+  position = text[..split].to_int() else fail not_a_sample
+  value = text[split..].trim().to_int() else fail not_a_sample
+  if not (-position_limit < position < position_limit) {
+    fail BadLine { line_number, problem: :far_position }
+  }
+
   (position, value)
 }
 
-fn Parser.refusal(self, problem: Problem) -> BadLine {
-  BadLine { line_number: @line_number, problem }
-}
-
-pub fn Block.lines(self) -> List<u8> {
+// Returns the lines for the samples from index `from` up to `to`.
+pub fn Block.lines(self, from: Size, to: Size) -> List<u8> {
   var lines = List<u8>()
-  for offset, value in @values {
-    lines.extend_number(@start + offset, 10)
+  for index in from..to {
+    lines.extend_number(@start + index, 10)
     lines.push(' ')
-    lines.extend_number(value, 10)
+    lines.extend_number(@values[index], 10)
     lines.push('\n')
   }
 

@@ -1,7 +1,6 @@
-fn parse_all(text: Str) -> List<Block> {
-  var parser = Parser.new()
-  parser.parse(text)
-}
+fn parse_all(text: [u8]) -> List<Block> { Excerpt { first_line: 1, text }.parse().blocks }
+
+fn all_lines(block: Block) -> List<u8> { block.lines(0, block.values.size) }
 
 test "a skipped position starts a new block" {
   expect parse_all("-1 5\n0 -6\n2 7\n")
@@ -17,18 +16,20 @@ test "a damaged line is refused" {
   expect parse_all("1 1\n{line}\n") fails BadLine { line_number: 2, problem: :not_a_sample }
 }
 
-test "positions have to rise, from one piece to the next too" {
-  var parser = Parser.new()
-  _ = parser.parse("4 0\n5 0\n")
-  expect parser.parse(each("5 0\n", "3 0\n")) fails BadLine {
+test "positions have to rise, from one excerpt to the next too" {
+  expect parse_all("4 0\n5 0\n{each(5, 3)} 0\n") fails BadLine {
     line_number: 3,
     problem: :out_of_order,
   }
+
+  parsed = Excerpt { first_line: 8, text: "# comment\n5 0\n".bytes }.parse()
+  parsed.check_follows(5)
+  expect parsed.check_follows(6) fails BadLine { line_number: 9, problem: :out_of_order }
 }
 
 test "the farthest positions and the largest values are kept exactly" {
   text = "-999999999999999999 -9223372036854775808\n999999999999999999 9223372036854775807\n"
-  expect parse_all(text).flat_map(block => block.lines()) == text.bytes
+  expect parse_all(text).flat_map(all_lines) == text.bytes
   expect parse_all(each("1000000000000000000 0", "-1000000000000000000 0")) fails BadLine {
     line_number: 1,
     problem: :far_position,
@@ -36,7 +37,6 @@ test "the farthest positions and the largest values are kept exactly" {
 }
 
 test "what's written reads back the same" (start: i32, first: Int, rest: List<Int>) {
-  var parser = Parser.new()
   block = Block { start, values: List.filled(1, first) + rest }
-  expect parser.parse(block.lines()) == [block]
+  expect parse_all(all_lines(block)) == [block]
 }

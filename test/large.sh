@@ -1,0 +1,20 @@
+#!/bin/sh
+# Recordings that take many reads, and stretches that are far larger than a pipe.
+set -eu
+
+seq 5000000 > positions
+seq -2499999 2500000 | paste -d ' ' positions - | sed 1234567,1234569d > in
+
+"$PROGRAM" -i in -o out cat > list
+cmp in out
+echo 'gap 1234567 1234569' | diff - list
+
+# tac reads everything before it prints anything.
+cat in | "$PROGRAM" -o out sh -c 'tac | tac' > list
+cmp in out
+echo 'gap 1234567 1234569' | diff - list
+
+# Each line has 16 bytes, so a read of a power of two bytes ends just before the repeated position.
+awk 'BEGIN { for (i = 0; i < 600000; i++) printf "%13d 0\n", i - (i >= 524288) }' > in
+if "$PROGRAM" -i in -o out cat 2> err; then exit 1; fi
+echo "seamless: line 524289 of the recording: the position isn't after the one before it" | diff - err
