@@ -16,6 +16,7 @@ pub table Problem | message: LogLine {
   not_a_sample    | "expected a position and a value, both integers of 64 bits"
   far_position    | "the position has more than 18 digits"
   out_of_order    | "the position isn't after the one before it"
+  too_long        | "the line is far too long to be a sample"
 }
 
 pub data BadLine { line_number: Int, problem: Problem }

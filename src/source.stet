@@ -2,20 +2,18 @@
 // filter.
 import cores
 import io
-import streams
-import ./recording { Block, Excerpt, position_limit }
+import ./recording { BadLine, Block, Excerpt, position_limit }
 import ./stretches { Cutter, Lengths, Span, Stretch }
 
-// Keeps a file that isn't text from being read into memory whole.
-const max_line_bytes = 1 << 20
-
 // Each read is shared among the cores, an excerpt at a time.
-const bytes_per_read = 8 << 20
+const excerpts_per_read = 32
+
+// A line has to fit in an excerpt, so a file that isn't text can't fill the memory.
 const bytes_per_excerpt = 256 << 10
 
 pub type Source {
   input: io.Reader,
-  lines: streams.LineReader = streams.LineReader.new_batching(max_line_bytes, bytes_per_excerpt),
+  lines_read: Int = 0,
   // The position just past the latest sample.
   end: Int = -position_limit,
   cutter: Cutter,
@@ -36,15 +34,9 @@ pub fn Source.next_stretch(edit self) -> Stretch? {
 }
 
 fn Source.read_more(edit self) {
-  var excerpts = List<Excerpt>(), bytes = 0, has_more = true
-  while has_more and bytes < bytes_per_read {
-    first_line = @lines.number + 1
-    has_more = @lines.next(() => @input.next())
-    if has_more {
-      text = @lines.take_line_with_ending()
-      bytes += text.size
-      excerpts.push(Excerpt { first_line, text })
-    }
+  var excerpts = List<Excerpt>()
+  while excerpts.size < excerpts_per_read and @read_excerpt() is some(excerpt) {
+    excerpts.push(excerpt)
   }
 
   for parsed in take cores.map(excerpts, excerpt => excerpt.parse()) {
@@ -56,7 +48,23 @@ fn Source.read_more(edit self) {
     }
   }
 
-  if not has_more { @cutter.end_recording() }
+  if excerpts.size < excerpts_per_read { @cutter.end_recording() }
+}
+
+// Returns none at the end of the input.
+fn Source.read_excerpt(edit self) -> Excerpt? {
+  first_line = @lines_read + 1
+  var size = @input.fill(bytes_per_excerpt)
+  if size == 0 { return none }
+  if size >= bytes_per_excerpt {
+    line_feed = @input.buffered()[..bytes_per_excerpt].find_last('\n')
+    size = 1 + (line_feed else fail BadLine { line_number: first_line, problem: :too_long })
+  }
+
+  excerpt = Excerpt { first_line, text: @input.buffered()[..size] }
+  @input.skip(size)
+  @lines_read += excerpt.text.count(byte => byte == '\n')
+  excerpt
 }
 
 // Returns the samples at `span`, which has to be in a stretch's reach, and not forgotten.

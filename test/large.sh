@@ -18,3 +18,7 @@ echo 'gap 1234567 1234569' | diff - list
 awk 'BEGIN { for (i = 0; i < 600000; i++) printf "%13d 0\n", i - (i >= 524288) }' > in
 if "$PROGRAM" -i in -o out cat 2> err; then exit 1; fi
 echo "seamless: line 524289 of the recording: the position isn't after the one before it" | diff - err
+
+# A line that never ends is refused at once.
+if timeout 20 "$PROGRAM" -i /dev/zero -o out cat 2> err; then exit 1; fi
+echo 'seamless: line 1 of the recording: the line is far too long to be a sample' | diff - err
