@@ -1,11 +1,65 @@
 #!/bin/sh
-# Runs the built program, $PROGRAM, in an empty folder.
+# Runs real filters, and compares the results with those of one process for each unbroken part.
 set -eu
 
-printf '1 10\n2 20\n5 50\n' > in
-"$PROGRAM" -i in -o out --stretch 1 cat
-cmp in out
+examples=$(dirname "$0")/../examples
+awk -f "$examples/tremor.awk" > in
+
+# Runs a command, saves what it prints in the files list and err, and checks its exit code.
+expect_exit() {
+  expected_code=$1
+  shift
+  code=0
+  "$@" > list 2> err || code=$?
+  if [ "$code" != "$expected_code" ]; then
+    echo "$*: expected exit code $expected_code, but got $code: $(cat err)"
+    exit 1
+  fi
+}
+
+filter_uncut() {
+  awk '$1 < 450000 { print $2 }' in | "$@" > values
+  awk '$1 > 450000 { print $2 }' in | "$@" >> values
+  cut -d ' ' -f 1 in | paste -d ' ' - values > uncut
+}
+
+# Prints how many samples of out are at the wrong position, or more than $1 from the uncut result.
+count_off_by_over() {
+  paste -d ' ' out uncut |
+    awk -v most="$1" '$1 != $3 || $2 - $4 > most || $4 - $2 > most { n++ } END { print n + 0 }'
+}
+
+# A slow filter settles once the run-up has been widened.
+highpass() { "$PROGRAM" -i in -o out --stretch 100000 "$@" awk -f "$examples/highpass.awk"; }
+filter_uncut awk -f "$examples/highpass.awk"
+expect_exit 0 highpass --tolerance 1 -j 1
+echo 'gap 450000 455999' | diff - list
+grep -qF '6 seams accepted (longest run-up 40000)' err
+[ "$(count_off_by_over 1)" = 0 ]
+
+mv out one_job
+expect_exit 0 highpass --tolerance 1 -j 8
+cmp one_job out
+
+# With too short a run-up there are jumps, and each one is flagged.
+expect_exit 1 highpass --tolerance 1 --max-run-up 10000
+[ "$(count_off_by_over 100)" -gt 0 ]
+[ "$(awk '$1 == "unsettled" { printf "%s ", $2 }' list)" = '100000 200000 300000 400000 556000 656000 ' ]
+
+# A filter that reads the next sample can't settle without a look-ahead.
+next_sample='NR > 1 { print } END { print 0 }'
+filter_uncut awk "$next_sample"
+expect_exit 1 "$PROGRAM" -i in -o out --stretch 100000 awk "$next_sample"
+expect_exit 0 "$PROGRAM" -i in -o out --stretch 100000 --look-ahead 1 awk "$next_sample"
+cmp uncut out
+
+expect_exit 3 "$PROGRAM" -i in -o out no-such-filter
+expect_exit 3 "$PROGRAM" -i in -o out head -1
+expect_exit 3 "$PROGRAM" -i in -o out sh -c 'cat; echo trouble >&2; kill -KILL $$'
+grep -q trouble err
+grep -q 'killed by signal 9' err
+cmp uncut out
 
 # The recording is never replaced, even when it comes by standard input.
-if "$PROGRAM" -o in sed s/^/1/ < in; then exit 1; fi
-cmp in out
+expect_exit 2 "$PROGRAM" -o out sed s/^/1/ < out
+cmp uncut out
