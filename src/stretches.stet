@@ -55,6 +55,10 @@ fn cut(segment: Span, start: Position, lengths: Lengths) -> Stretch {
   claim result.own.start == start
   claim segment.start <= result.reach.start and result.reach.end <= segment.end
 
+  // The run-up and the overlap are shorter than was asked only where the segment ends.
+  claim result.longest_run_up() == lengths.max_run_up or result.reach.start == segment.start
+  claim result.overlap.size() == lengths.overlap or result.overlap.end == segment.end
+
   // Each seam inside a segment has something to compare.
   claim result.has_seam() == (start > segment.start)
   claim (result.overlap.size() > 0) == (result.own.end < segment.end)
