@@ -1,16 +1,14 @@
 // A slow and plain version of the whole program, which shares no code with it.
+import random
 
 pub type Small = Int where 1 <= it <= 6
 type Tiny = Int where 0 <= it <= 2
 
-// With so few values, the two sides of a seam often agree by chance, and differ by just one.
-type Value = Int where -2 <= it <= 2
-
-type Entry { value: Value, roll: u8 }
-
-// A recording, the options, and a filter that adds up `width` samples and `ahead` later ones.
+// A recording, the options, and a filter that adds up `width` squared samples and `ahead` later
+// ones.
 pub type Case {
-  entries: List<Entry>,
+  seed: u16,
+  tens_of_samples: Small,
   stretch: Small,
   run_up: Small,
   extra_run_up: Small,
@@ -30,7 +28,7 @@ pub fn sums(values: [Int], width: Int, ahead: Int) -> List<Int> {
   )
 }
 
-fn Case.max_run_up(self) -> Int { @run_up + @extra_run_up - 1 }
+fn Case.max_run_up(self) -> Int { @run_up + 5 * (@extra_run_up - 1) }
 
 pub fn Case.arguments(self) -> Text {
   lengths = "--stretch {@stretch} --overlap {@overlap} --look-ahead {@look_ahead}"
@@ -41,11 +39,14 @@ pub fn Case.arguments(self) -> Text {
 // Returns the first position and the values of each part that has no gap.
 fn Case.segments(self) -> List<(Int, List<Int>)> {
   var segments = List<(Int, List<Int>)>(), position = -5
-  for entry in @entries {
-    missing = if entry.roll % 16 == 7 { 1 + Int(entry.roll) / 100 } else { 0 }
+  var rng = random.new(@seed)
+  for _ in 0..10 * @tens_of_samples - rng.below(10) {
+    missing = if rng.below(20) == 0 { 1 + rng.below(3) } else { 0 }
     position += 1 + missing
     if segments.is_empty() or missing > 0 { segments.push((position, [])) }
-    segments[segments.size - 1].1.push(entry.value)
+
+    // With so few values, the two sides of a seam often agree by chance, or differ by just one.
+    segments[segments.size - 1].1.push(rng.below(5) - 2)
   }
 
   segments
