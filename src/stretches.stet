@@ -78,7 +78,7 @@ fn cut(segment: Span, start: Position, lengths: Lengths) -> Stretch {
 pub type Cutter {
   lengths: Lengths,
   // The segments that still have samples to cut. The last one may grow.
-  segments: List<Span> = [],
+  segments: Deque<Span> = Deque(),
   // Every sample before this position is in a stretch.
   cut_to: Position = 1 - position_limit,
   pub readonly has_ended: Bool = false,
@@ -117,7 +117,7 @@ pub fn Cutter.add(edit self, span: Span) {
   if edit @segments.last() is some(last) and last.end == span.start {
     last.end = span.end
   } else {
-    @segments.push(span)
+    @segments.push_back(span)
   }
 }
 
@@ -155,6 +155,6 @@ pub fn Cutter.next(edit self) -> Stretch? {
 
   stretch = cut(segment, start, @lengths)
   @cut_to = stretch.own.end
-  if @cut_to == segment.end { @segments.remove(0) }
+  if @cut_to == segment.end { @segments.pop_front() }
   stretch
 }
