@@ -17,3 +17,16 @@
 4. A seam is flagged only after the longest run-up that I allow has been tried.
 5. I get the same result however many filters run at once, and whichever finishes first.
 6. A run that fails or is stopped leaves no partial result, and no filter still running.
+
+## Other rules that a user would notice
+- Values have 64 bits, and positions at most 18 digits. Either may be negative.
+- A recording may have blank lines, `#` comments, tabs and CR LF. A line may have up to 256 KiB.
+- An empty recording gives an empty result. What's before the first sample or after the last is no gap.
+- The filter starts afresh after a gap, so its output there hasn't settled. That isn't a seam.
+- The shortest run-up that agrees is the one that's kept. Only the run-up is widened.
+- The seam after an unsettled one is judged like any other, against the run that was written.
+- A filter isn't retried after it fails. It also fails if it leaves a process running, or prints over
+  256 bytes for each sample. Its standard error is passed on.
+- `--out` has to be a regular file or /dev/null, and can't be the recording. It's replaced all at
+  once, at the end. After SIGKILL a hidden temporary file may stay beside it until the next run.
+- The list is printed as the run goes. If it can't be printed, the run fails.
