@@ -2,7 +2,7 @@
 // filter.
 import cores
 import io
-import ./recording { BadLine, Block, Excerpt, position_limit }
+import ./recording { BadLine, Block, Excerpt }
 import ./stretches { Cutter, Lengths, Span, Stretch }
 
 // Each read is shared among the cores, an excerpt at a time.
@@ -14,8 +14,6 @@ const bytes_per_excerpt = 256 << 10
 pub type Source {
   input: io.Reader,
   lines_read: Int = 0,
-  // The position just past the latest sample.
-  end: Int = -position_limit,
   cutter: Cutter,
   blocks: Deque<Block> = Deque(),
 }
@@ -40,10 +38,9 @@ fn Source.read_more(edit self) {
   }
 
   for parsed in take cores.map(excerpts, excerpt => excerpt.parse()) {
-    parsed.check_follows(@end)
+    parsed.check_follows(@cutter.end)
     for block in take parsed.blocks {
-      @end = block.end()
-      @cutter.add(Span { start: block.start, end: @end })
+      @cutter.add(Span { start: block.start, end: block.end() })
       @blocks.push_back(block)
     }
   }

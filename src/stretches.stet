@@ -76,27 +76,57 @@ fn cut(segment: Span, start: Position, lengths: Lengths) -> Stretch {
 // Cuts stretches while the recording is still being read. They don't depend on how much of it
 // arrives at a time.
 pub type Cutter {
-  lengths: Lengths,
+  pub readonly lengths: Lengths,
   // The segments that still have samples to cut. The last one may grow.
   segments: Deque<Span> = Deque(),
   // Every sample before this position is in a stretch.
-  cut_to: Position = 1 - position_limit,
+  pub readonly cut_to: Position = 1 - position_limit,
+  // The position just past the latest sample.
+  pub readonly end: Position = 1 - position_limit,
   pub readonly has_ended: Bool = false,
+  // Every span that was added. Claims go by these, since segments are merged and then dropped.
+  added: ProofOnly<List<Span>> = proof_only([]),
 }
-  claim every segment in @segments { segment.start < segment.end and @cut_to < segment.end }
+  claim @cut_to <= @end and every span in @added { span.end <= @end }
+  claim every segment in @segments { @is_segment(segment) and @cut_to < segment.end }
   claim every i in 0..@segments.size {
     every j in i + 1..@segments.size { @segments[i].end < @segments[j].start }
   }
+  claim every position: Int {
+    if @is_uncut(position) {
+      any segment in @segments { segment.has(position) }
+    }
+  }
+  // The last segment is kept for as long as it may grow.
+  claim @has_ended or @added.is_empty() or @segments.last()?.end == @end
 
 pub spec fn Cutter.was_recorded(self, position: Int) -> Bool {
-  any segment in @segments { segment.has(position) }
+  any span in @added { span.has(position) }
 }
 
 pub spec fn Cutter.is_uncut(self, position: Int) -> Bool {
   @was_recorded(position) and position >= @cut_to
 }
 
+// The recording has no sample at this position, and that isn't because it hasn't been read yet.
+pub spec fn Cutter.is_missing(self, position: Int) -> Bool {
+  not @was_recorded(position) and (position < @end or @has_ended)
+}
+
+// `beyond` is the position that a longer part would take next.
+pub spec fn Cutter.has_length(self, length: Int, asked: Int, beyond: Int) -> Bool {
+  length == asked or (length < asked and @is_missing(beyond))
+}
+
+spec fn Cutter.is_segment(self, span: Span) -> Bool {
+  span.start < span.end <= @end
+    and not @was_recorded(span.start - 1)
+    and not @was_recorded(span.end)
+    and every position in span.start..span.end { @was_recorded(position) }
+}
+
 pub fn Cutter.new(lengths: Lengths) -> Cutter {
+  claim result.lengths == lengths and not result.has_ended
   claim every position: Int { not result.was_recorded(position) }
 
   Cutter { lengths }
@@ -104,8 +134,7 @@ pub fn Cutter.new(lengths: Lengths) -> Cutter {
 
 // Takes the positions of the next samples.
 pub fn Cutter.add(edit self, span: Span) {
-  require @cut_to <= span.start < span.end
-  require if @segments.last() is some(last) { last.end <= span.start }
+  require not @has_ended and @end <= span.start < span.end
   claim every position: Int {
     @was_recorded(position) == ((old self).was_recorded(position) or span.has(position))
   }
@@ -114,24 +143,49 @@ pub fn Cutter.add(edit self, span: Span) {
     @is_uncut(position) == ((old self).is_uncut(position) or span.has(position))
   }
 
+  // What a stretch took for a gap is never filled later.
+  claim every position: Int {
+    if (old self).is_missing(position) { @is_missing(position) }
+  }
+
   if edit @segments.last() is some(last) and last.end == span.start {
     last.end = span.end
   } else {
     @segments.push_back(span)
   }
+
+  @end = span.end
+  @added = proof_only(@added + [span])
 }
 
 pub fn Cutter.end_recording(edit self) { @has_ended = true }
 
 // Returns the next stretch, or none if that needs more of the recording, or if none is left.
 pub fn Cutter.next(edit self) -> Stretch? {
+  claim @added == old @added
+
   // No stretch reaches across a gap.
   claim if result is some(stretch) {
-    every position in stretch.reach.start..stretch.reach.end { (old self).was_recorded(position) }
+    every position in stretch.reach.start..stretch.reach.end { @was_recorded(position) }
   }
 
-  claim every position: Int {
-    if @was_recorded(position) { (old self).was_recorded(position) }
+  // Wherever two stretches touch there's a seam, with an overlap to compare.
+  claim if result is some(stretch) {
+    stretch.has_seam() == not @is_missing(stretch.own.start - 1)
+      and (stretch.overlap.size() > 0) == not @is_missing(stretch.own.end)
+  }
+
+  // Each part has the length that was asked for, unless a gap or the recording's edge cuts it
+  // short.
+  claim if result is some(stretch) {
+    @has_length(stretch.longest_run_up(), @lengths.max_run_up, stretch.reach.start - 1)
+      and @has_length(stretch.own.size(), @lengths.stretch, stretch.own.end)
+      and @has_length(stretch.overlap.size(), @lengths.overlap, stretch.overlap.end)
+      and @has_length(
+        stretch.reach.end - stretch.overlap.end,
+        @lengths.look_ahead,
+        stretch.reach.end,
+      )
   }
 
   // Each sample belongs to exactly one stretch, and the stretches come in order.
