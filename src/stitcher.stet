@@ -8,6 +8,16 @@ pub data Job { stretch: Stretch, run_up: Length }
 
 pub fn Job.feed(self) -> Span { @stretch.feed(@run_up) }
 
+// A job, and all that the filter printed for it: an output for each position that it was fed.
+pub data Run { job: Job, outputs: List<Int> }
+
+// Each of `values`, which are for the positions from `start` on, is this run's output for the
+// sample at the same position.
+pub spec fn Run.gave(self, start: Int, values: [Int]) -> Bool {
+  first_fed = @job.stretch.own.start - @job.run_up
+  every i, value in values { @outputs.get(start + i - first_fed) == value }
+}
+
 // How a piece joins the one before it.
 pub type Seam = no_seam | accepted(run_up: Length) | unsettled(run_up: Length, difference: i128)
 
@@ -22,7 +32,18 @@ pub type Stitcher {
   slots: List<Slot> = [],
   // What the run that supplied the latest piece made of the samples just after that piece.
   left: Block = Block { start: 0, values: [] },
+  // Every run that has finished.
+  runs: ProofOnly<List<Run>> = proof_only([]),
 }
+  claim every slot in @slots {
+    every attempt in slot.attempts {
+      any run in @runs {
+        run.job == Job { stretch: slot.stretch, run_up: attempt.run_up }
+          and run.gave(slot.stretch.own.start, attempt.outputs)
+      }
+    }
+  }
+  claim every method except [finish_job] { @runs == old @runs }
 
 pub fn Stitcher.new(rules: Rules) -> Stitcher { Stitcher { rules } }
 
@@ -60,6 +81,9 @@ fn Stitcher.find_job(self) -> (Size, Length)? {
 pub fn Stitcher.finish_job(edit self, job: Job, outputs: [Int]) {
   require job.run_up <= job.stretch.longest_run_up()
   require outputs.size == job.feed().size()
+  claim @runs == old @runs + [Run { job, outputs }]
+
+  @runs = proof_only(@runs + [Run { job, outputs }])
 
   // The stretch is gone if an earlier attempt turned out to agree while this one was running.
   edit slot = @slots.first_where(each => each.stretch == job.stretch) else return
@@ -79,6 +103,19 @@ pub fn Stitcher.next_piece(edit self) -> Piece? {
   }
 
   claim if result is none { self == old self }
+
+  // Each value is the filter's output for the sample at the same position. They all come from one
+  // run, whose run-up is the one that's reported.
+  claim if result is some(piece) {
+    any run in @runs {
+      run.job.stretch == (old @slots)[0].stretch
+        and run.gave(piece.block.start, piece.block.values + @left.values)
+        and match piece.seam {
+          :no_seam => true
+          :accepted(run_up) | :unsettled(run_up, _) => run_up == run.job.run_up
+        }
+    }
+  }
 
   // The next seam is judged against the very run that supplied this piece.
   claim if result is some(piece) {
