@@ -12,6 +12,22 @@ pub data Block { start: Position, values: List<Int> }
 
 pub fn Block.end(self) -> Int { @start + @values.size }
 
+pub spec fn Block.has(self, position: Int, value: Int) -> Bool {
+  @values.get(position - @start) == value
+}
+
+pub spec fn has_sample(blocks: [Block], position: Int, value: Int) -> Bool {
+  any block in blocks { block.has(position, value) }
+}
+
+// The blocks are in order, none is empty, and no two have the same position.
+pub spec fn are_ascending(blocks: [Block]) -> Bool {
+  every i, block in blocks {
+    block.values.size > 0
+      and every j in i + 1..blocks.size { block.start + block.values.size <= blocks[j].start }
+  }
+}
+
 pub table Problem | message: LogLine {
   not_a_sample    | "expected a position and a value, both integers of 64 bits"
   far_position    | "the position has more than 18 digits"
@@ -33,10 +49,68 @@ pub data Excerpt { first_line: Int, text: List<u8> }
 // An excerpt's samples, and the number of the line that has the first one.
 pub data Parsed { blocks: List<Block> = [], first_sample_line: Int = 0 }
 
+// The position and the value on a line that has two integers, with spaces or tabs between them.
+pub spec fn sample_on(line: [u8]) -> (Int, Int)? {
+  text = line.trim()
+  split = try text.find_in(separator)
+  (try parsed_int(text[..split]), try parsed_int(text[split..].trim()))
+}
+
+// The line is blank, a comment, or a sample whose numbers are in range.
+spec fn is_valid(line: [u8]) -> Bool {
+  (position, value) = sample_on(line) else return line.trim().first() is none | some('#')
+  position.abs() < position_limit and Int.min_value() <= value <= Int.max_value()
+}
+
+spec fn have_rising_positions(lines: [List<u8>]) -> Bool {
+  every j in 0..lines.size {
+    every i in 0..j {
+      if sample_on(lines[i]) is some(earlier) and sample_on(lines[j]) is some(later) {
+        earlier.0 < later.0
+      }
+    }
+  }
+}
+
+pub spec fn has_line_for(lines: [List<u8>], position: Int, value: Int) -> Bool {
+  any line in lines { sample_on(line) == (position, value) }
+}
+
 // Excerpts are parsed independently, so that several cores can do it. Then call `check_follows`.
 pub fn Excerpt.parse(self) -> Parsed {
+  spec lines = @text.line_list()
+  claim succeeds == (have_rising_positions(lines) and every line in lines { is_valid(line) })
+
+  // The blocks have each line's value at that line's position, and nothing else.
+  claim if succeeds {
+    are_ascending(result.blocks) and every position: Int, value: Int {
+      has_sample(result.blocks, position, value) == has_line_for(lines, position, value)
+    }
+  }
+
   var parsed = Parsed {}, next_position = 0
   for offset, line in @text.lines() {
+    invariant have_rising_positions(lines[..offset])
+      and every done in lines[..offset] { is_valid(done) }
+    invariant every done in lines[..offset] {
+      if sample_on(done) is some(sample) {
+        not parsed.blocks.is_empty() and sample.0 < next_position
+      }
+    }
+
+    invariant parsed.blocks.is_empty() or any done in lines[..offset] {
+      sample_on(done) is some(sample) and sample.0 == next_position - 1
+    }
+
+    invariant are_ascending(parsed.blocks)
+    invariant if parsed.blocks.last() is some(last) {
+      next_position == last.start + last.values.size
+    }
+
+    invariant every position: Int, value: Int {
+      has_sample(parsed.blocks, position, value) == has_line_for(lines[..offset], position, value)
+    }
+
     line_number = @first_line + offset
     (position, value) = parse_line(line, line_number) else continue
     if parsed.blocks.is_empty() {
@@ -65,6 +139,9 @@ pub fn Parsed.check_follows(self, end: Int) {
 
 // Returns the position and the value, or none for a blank line or a comment.
 fn parse_line(line: [u8], line_number: Int) -> (Position, Int)? {
+  claim if succeeds { result == sample_on(line) }
+  claim succeeds == is_valid(line)
+
   text = line.trim()
   if text.is_empty() or text[0] == '#' { return none }
   not_a_sample = BadLine { line_number, problem: :not_a_sample }
