@@ -42,6 +42,12 @@ const max_bytes_per_sample = 256
 pub fn Filter.run(self, feed: Span, values: [Int]) -> List<Int> {
   claim if succeeds { result.size == values.size }
 
+  // The process is fed these values in order, and the result is what it printed, line by line.
+  claim before Filter.pipe(_, input, _) { input == lines_for(values) }
+  claim if succeeds {
+    any Filter.pipe returned output { has_one_on_each_line(output, result) }
+  }
+
   // Text is converted on other threads, so that this one can keep every filter's pipes moving.
   {
     input = cores.compute(() => encode(values)) else fail NoAnswer {}
@@ -73,7 +79,13 @@ fn Filter.pipe(self, input: [u8], max_output_bytes: Int) -> List<u8> {
   }
 }
 
+spec fn lines_for(values: [Int]) -> [u8] {
+  values.flat_map(value => signed_decimal(value) + ['\n'])
+}
+
 fn encode(values: [Int]) -> List<u8> {
+  claim result == lines_for(values)
+
   var lines = List<u8>()
   for value in values {
     lines.extend_number(value, 10)
@@ -83,8 +95,15 @@ fn encode(values: [Int]) -> List<u8> {
   lines
 }
 
+spec fn has_one_on_each_line(output: [u8], values: [Int]) -> Bool {
+  output.line_list().size == values.size
+    and every i, line in output.line_list() { parsed_int(line.trim()) == values[i] }
+}
+
 fn decode(output: [u8], expected_count: Int) -> List<Int> {
-  claim if succeeds { result.size == expected_count }
+  claim if succeeds {
+    result.size == expected_count and has_one_on_each_line(output, result)
+  }
 
   var values = List<Int>()
   for line in output.lines() {

@@ -97,7 +97,31 @@ fn Pipeline.start_jobs(edit self) {
 
 // Returns the block's lines, in parts that several cores have worked on.
 fn format(block: Block) -> List<List<u8>> {
+  claim result.flat_map(part => part) == block.written(0, block.values.size)
+
   size = block.values.size
   starts = List.filled_by(size.ceil_div(samples_per_part), part => part * samples_per_part)
-  cores.map(starts, start => block.lines(start, min(start + samples_per_part, size)))
+  parts = cores.map(starts, start => block.lines(start, min(start + samples_per_part, size)))
+  proof parts_join(block, parts)
+  parts
+}
+
+proof fn parts_join(block: Block, parts: [List<u8>]) {
+  spec size = block.values.size
+
+  require (parts.size - 1) * samples_per_part < size
+  require every i, part in parts {
+    part == block.written(i * samples_per_part, min((i + 1) * samples_per_part, size))
+  }
+
+  claim parts.flat_map(part => part) == block.written(0, min(parts.size * samples_per_part, size))
+
+  if parts.size > 0 {
+    parts_join(block, parts[..parts.size - 1])
+    recording.written_joins(
+      block,
+      (parts.size - 1) * samples_per_part,
+      min(parts.size * samples_per_part, size),
+    )
+  }
 }
