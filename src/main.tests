@@ -40,6 +40,19 @@ test "a run-up carries the filter over a seam, but not over a gap" with scenario
   })
 }
 
+test "a gap of one sample is listed, and so is one across nearly all positions" with scenarios {
+  recording = "-999999999999999999 1\n-999999999999999997 2\n999999999999999999 3\n"
+  with_tool(() => {
+    expect run_command("-o out sum 3", input: recording) == CommandResult {
+      stdout: "gap -999999999999999998 -999999999999999998\n"
+        + "gap -999999999999999996 999999999999999998\n",
+      stderr: "seamless: 3 samples, 2 gaps, 0 seams accepted, 0 unsettled\n",
+    }
+
+    expect read_file("out") == recording
+  })
+}
+
 test "a seam that never settles is listed, and its samples are still written" with scenarios {
   with_tool(() => {
     expect run_command("-i in -o out --stretch 3 --run-up 1 --max-run-up 2 sum 99")

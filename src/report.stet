@@ -3,7 +3,7 @@ import ./stitcher { Piece }
 
 pub type Report {
   // The position just past the latest piece.
-  end: Int? = none,
+  pub readonly end: Int? = none,
   samples: Int = 0,
   gaps: Int = 0,
   accepted_seams: Int = 0,
@@ -13,8 +13,22 @@ pub type Report {
 
 pub fn Report.new() -> Report { Report {} }
 
+// The list's line for the positions from `first` to `last`, if there are any.
+pub spec fn gap_line(first: Int, last: Int) -> [u8] {
+  if first <= last { "gap {first} {last}\n".bytes } else { [] }
+}
+
+pub spec fn seam_line(piece: Piece) -> [u8] {
+  :unsettled(run_up, difference) = piece.seam else return []
+  "unsettled {piece.block.start} difference {difference} run-up {run_up}\n".bytes
+}
+
 // Counts the next piece, and returns the list's lines about how it joins the one before it.
 pub fn Report.note(edit self, piece: Piece) -> Text {
+  // Whatever positions the result skips are listed, and so is an unsettled seam. Nothing else is.
+  claim result.bytes
+    == gap_line(old @end else piece.block.start, piece.block.start - 1) + seam_line(piece)
+  claim @end == piece.block.start + piece.block.values.size
   claim @unsettled_seams == old @unsettled_seams + Int(piece.seam is :unsettled(_, _))
 
   start = piece.block.start
