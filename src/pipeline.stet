@@ -5,7 +5,7 @@ import io
 import queue { Queue, Request, Response }
 import tasks
 import ./filter { Filter }
-import ./recording { Block }
+import ./recording { Block, position_limit }
 import ./report { Report }
 import ./seams { Rules }
 import ./source { Source }
@@ -35,8 +35,20 @@ pub type Pipeline {
   jobs_out: Int = 0,
   report: Report = Report.new(),
 }
+  // The stitcher has the latest stretches that were cut.
+  claim @done_count() >= 0 and @stitcher.stretches() == @source.cutter.stretches[@done_count()..]
+  // No sample has been forgotten that a rerun or a later stretch could be fed.
+  claim every stretch in @stitcher.stretches() { @source.held_from <= stretch.reach.start }
+  claim @source.held_from <= (@source.cutter.stretches.last()?.reach.start else -position_limit)
+
+// How many stretches have had their piece given out.
+spec fn Pipeline.done_count(self) -> Int {
+  @source.cutter.stretches.size - @stitcher.stretches().size
+}
 
 pub fn Pipeline.new(take source: Source, rules: Rules, workers: WorkerCount) -> Pipeline {
+  proved require source.is_new()
+
   Pipeline { source, stitcher: Stitcher.new(rules), workers }
 }
 

@@ -132,6 +132,8 @@ pub fn Excerpt.parse(self) -> Parsed {
 
 // `end` is the position just past the last sample of the earlier excerpts.
 pub fn Parsed.check_follows(self, end: Int) {
+  claim fails == (@blocks.first() is some(block) and block.start < end)
+
   if @blocks.first() is some(block) and block.start < end {
     fail BadLine { line_number: @first_sample_line, problem: :out_of_order }
   }

@@ -2,7 +2,7 @@
 // filter.
 import cores
 import io
-import ./recording { BadLine, Block, Excerpt }
+import ./recording { BadLine, Block, Excerpt, Parsed, are_ascending, has_sample, position_limit }
 import ./stretches { Cutter, Lengths, Span, Stretch }
 
 // Each read is shared among the cores, an excerpt at a time.
@@ -14,16 +14,55 @@ const bytes_per_excerpt = 256 << 10
 pub type Source {
   input: io.Reader,
   lines_read: Int = 0,
-  cutter: Cutter,
+  pub readonly cutter: Cutter,
   blocks: Deque<Block> = Deque(),
+  // Every block that was read, including those that are forgotten.
+  blocks_read: ProofOnly<List<Block>> = proof_only([]),
+  // No sample from this position on has been forgotten.
+  pub readonly held_from: ProofOnly<Int> = proof_only(-position_limit),
+}
+  claim are_ascending(@blocks_read) and every block in @blocks_read { block.end() <= @cutter.end }
+  claim @blocks.size <= @blocks_read.size
+    and @blocks.items() == @blocks_read[@blocks_read.size - @blocks.size..]
+  claim every block in @blocks_read[..@blocks_read.size - @blocks.size] {
+    block.end() <= @held_from
+  }
+  // The stretches are cut from just the positions that were read.
+  claim every position: Int {
+    @cutter.was_recorded(position)
+      == any block in @blocks_read { block.start <= position < block.end() }
+  }
+
+pub spec fn Source.has_read(self, position: Int, value: Int) -> Bool {
+  has_sample(@blocks_read, position, value)
+}
+
+// Every position in `span` was recorded, and none has been forgotten.
+pub spec fn Source.holds(self, span: Span) -> Bool {
+  @held_from <= span.start
+    and every position in span.start..span.end { @cutter.was_recorded(position) }
+}
+
+pub spec fn Source.is_new(self) -> Bool {
+  @cutter.stretches.is_empty() and @held_from == -position_limit
 }
 
 pub fn Source.new(take input: io.Reader, lengths: Lengths) -> Source {
+  claim result.is_new()
+
   Source { input, cutter: Cutter.new(lengths) }
 }
 
 // Returns none after the last stretch.
 pub fn Source.next_stretch(edit self) -> Stretch? {
+  claim @held_from == old @held_from
+  claim @cutter.stretches
+    == if succeeds and result is some(stretch) {
+      old @cutter.stretches + [stretch]
+    } else {
+      old @cutter.stretches
+    }
+
   loop {
     if @cutter.next() is some(stretch) { return stretch }
     if @cutter.has_ended { return none }
@@ -32,20 +71,28 @@ pub fn Source.next_stretch(edit self) -> Stretch? {
 }
 
 fn Source.read_more(edit self) {
+  claim @held_from == old @held_from and @cutter.stretches == old @cutter.stretches
+
   var excerpts = List<Excerpt>()
   while excerpts.size < excerpts_per_read and @read_excerpt() is some(excerpt) {
     excerpts.push(excerpt)
   }
 
-  for parsed in take cores.map(excerpts, excerpt => excerpt.parse()) {
-    parsed.check_follows(@cutter.end)
-    for block in take parsed.blocks {
-      @cutter.add(Span { start: block.start, end: block.end() })
-      @blocks.push_back(block)
-    }
-  }
-
+  for parsed in take cores.map(excerpts, excerpt => excerpt.parse()) { @add(parsed) }
   if excerpts.size < excerpts_per_read { @cutter.end_recording() }
+}
+
+fn Source.add(edit self, take parsed: Parsed) {
+  proved require are_ascending(parsed.blocks)
+  claim if succeeds { @blocks_read == old @blocks_read + old parsed.blocks }
+  claim @held_from == old @held_from and @cutter.stretches == old @cutter.stretches
+
+  parsed.check_follows(@cutter.end)
+  for block in take parsed.blocks {
+    @cutter.add(Span { start: block.start, end: block.end() })
+    @blocks_read = proof_only(@blocks_read + [block])
+    @blocks.push_back(block)
+  }
 }
 
 // Returns none at the end of the input.
@@ -64,11 +111,23 @@ fn Source.read_excerpt(edit self) -> Excerpt? {
   excerpt
 }
 
-// Returns the samples at `span`, which has to be in a stretch's reach, and not forgotten.
+// Returns the samples at `span`.
 pub fn Source.values(self, span: Span) -> List<Int> {
+  proved require @holds(span)
+  claim result.size == span.size()
+  claim every i, value in result { @has_read(span.start + i, value) }
+
   var values = List<Int>()
   values.reserve(span.size())
-  for block in @blocks {
+  for at, block in @blocks {
+    invariant values.size <= span.size()
+    invariant every i, value in values { @has_read(span.start + i, value) }
+    invariant every done in @blocks.items()[..at] {
+      min(done.end(), span.end) <= span.start + values.size
+    }
+
+    invariant values.size == 0 or (at > 0 and span.start + values.size <= @blocks[at - 1].end())
+
     if block.start >= span.end { break }
     if block.end() <= span.start { continue }
     from = max(span.start, block.start) - block.start
@@ -76,10 +135,13 @@ pub fn Source.values(self, span: Span) -> List<Int> {
     values.extend(block.values[from..to])
   }
 
-  if values.size != span.size() { panic("a stretch reaches a sample that isn't held") }
   values
 }
 
 pub fn Source.forget_before(edit self, position: Int) {
+  claim @held_from == max(old @held_from, position) and @blocks_read == old @blocks_read
+  claim @cutter == old @cutter
+
+  @held_from = proof_only(max(@held_from, position))
   while @blocks.first() is some(block) and block.end() <= position { @blocks.pop_front() }
 }

@@ -47,12 +47,22 @@ pub type Stitcher {
 
 pub fn Stitcher.new(rules: Rules) -> Stitcher { Stitcher { rules } }
 
+pub spec fn Stitcher.stretches(self) -> [Stretch] { @slots.map(slot => slot.stretch) }
+
 pub fn Stitcher.stretch_count(self) -> Size { @slots.size }
 
 // Returns the first position that a job for any of these stretches could be fed.
-pub fn Stitcher.earliest_needed(self) -> Position? { @slots.first()?.stretch.reach.start }
+pub fn Stitcher.earliest_needed(self) -> Position? {
+  claim result == @stretches().first()?.reach.start
 
-pub fn Stitcher.add(edit self, stretch: Stretch) { @slots.push(Slot { stretch }) }
+  @slots.first()?.stretch.reach.start
+}
+
+pub fn Stitcher.add(edit self, stretch: Stretch) {
+  claim @stretches() == (old self).stretches() + [stretch]
+
+  @slots.push(Slot { stretch })
+}
 
 // Returns the earliest run that seems to be needed, and that hasn't been started.
 //
@@ -60,6 +70,9 @@ pub fn Stitcher.add(edit self, stretch: Stretch) { @slots.push(Slot { stretch })
 // so far, so that their reruns needn't take turns. A wrong guess only wastes a run or delays one,
 // since `next_piece` judges each seam again.
 pub fn Stitcher.start_job(edit self) -> Job? {
+  claim @stretches() == (old self).stretches()
+  claim if result is some(job) { @stretches().has(job.stretch) }
+
   (index, run_up) = try @find_job()
   @slots[index].is_running = true
   Job { stretch: @slots[index].stretch, run_up }
@@ -82,6 +95,7 @@ pub fn Stitcher.finish_job(edit self, job: Job, outputs: [Int]) {
   require job.run_up <= job.stretch.longest_run_up()
   require outputs.size == job.feed().size()
   claim @runs == old @runs + [Run { job, outputs }]
+  claim @stretches() == (old self).stretches()
 
   @runs = proof_only(@runs + [Run { job, outputs }])
 
@@ -102,6 +116,7 @@ pub fn Stitcher.next_piece(edit self) -> Piece? {
       and @slots == (old @slots)[1..]
   }
 
+  claim if result is not none { @stretches() == (old self).stretches()[1..] }
   claim if result is none { self == old self }
 
   // Each value is the filter's output for the sample at the same position. They all come from one

@@ -86,7 +86,44 @@ pub type Cutter {
   pub readonly has_ended: Bool = false,
   // Every span that was added. Claims go by these, since segments are merged and then dropped.
   added: ProofOnly<List<Span>> = proof_only([]),
+  // Every stretch that was cut.
+  pub readonly stretches: ProofOnly<List<Stretch>> = proof_only([]),
 }
+  // No stretch reaches across a gap.
+  claim every stretch in @stretches {
+    every position in stretch.reach.start..stretch.reach.end { @was_recorded(position) }
+  }
+  // Wherever two stretches touch there's a seam, with an overlap to compare.
+  claim every stretch in @stretches {
+    stretch.has_seam() == not @is_missing(stretch.own.start - 1)
+      and (stretch.overlap.size() > 0) == not @is_missing(stretch.own.end)
+  }
+  // Each part has the length that was asked for, unless a gap or the recording's edge cuts it
+  // short.
+  claim every stretch in @stretches {
+    @has_length(stretch.longest_run_up(), @lengths.max_run_up, stretch.reach.start - 1)
+      and @has_length(stretch.own.size(), @lengths.stretch, stretch.own.end)
+      and @has_length(stretch.overlap.size(), @lengths.overlap, stretch.overlap.end)
+      and @has_length(
+        stretch.reach.end - stretch.overlap.end,
+        @lengths.look_ahead,
+        stretch.reach.end,
+      )
+  }
+  // The samples that have been cut are each in one stretch. The stretches are in order, and none
+  // reaches back further than an earlier one.
+  claim every stretch in @stretches { stretch.own.end <= @cut_to }
+  claim every position: Int {
+    if @was_recorded(position) and position < @cut_to {
+      any stretch in @stretches { stretch.own.has(position) }
+    }
+  }
+  claim every j, later in @stretches {
+    every earlier in @stretches[..j] {
+      earlier.own.end <= later.own.start and earlier.reach.start <= later.reach.start
+    }
+  }
+  // The segments have just the samples that are left.
   claim @cut_to <= @end and every span in @added { span.end <= @end }
   claim every segment in @segments { @is_segment(segment) and @cut_to < segment.end }
   claim every i in 0..@segments.size {
@@ -163,30 +200,8 @@ pub fn Cutter.end_recording(edit self) { @has_ended = true }
 // Returns the next stretch, or none if that needs more of the recording, or if none is left.
 pub fn Cutter.next(edit self) -> Stretch? {
   claim @added == old @added
-
-  // No stretch reaches across a gap.
-  claim if result is some(stretch) {
-    every position in stretch.reach.start..stretch.reach.end { @was_recorded(position) }
-  }
-
-  // Wherever two stretches touch there's a seam, with an overlap to compare.
-  claim if result is some(stretch) {
-    stretch.has_seam() == not @is_missing(stretch.own.start - 1)
-      and (stretch.overlap.size() > 0) == not @is_missing(stretch.own.end)
-  }
-
-  // Each part has the length that was asked for, unless a gap or the recording's edge cuts it
-  // short.
-  claim if result is some(stretch) {
-    @has_length(stretch.longest_run_up(), @lengths.max_run_up, stretch.reach.start - 1)
-      and @has_length(stretch.own.size(), @lengths.stretch, stretch.own.end)
-      and @has_length(stretch.overlap.size(), @lengths.overlap, stretch.overlap.end)
-      and @has_length(
-        stretch.reach.end - stretch.overlap.end,
-        @lengths.look_ahead,
-        stretch.reach.end,
-      )
-  }
+  claim @stretches
+    == if result is some(stretch) { old @stretches + [stretch] } else { old @stretches }
 
   // Each sample belongs to exactly one stretch, and the stretches come in order.
   claim if result is some(stretch) {
@@ -208,6 +223,7 @@ pub fn Cutter.next(edit self) -> Stretch? {
   if may_grow and segment.end - start < wanted { return none }
 
   stretch = cut(segment, start, @lengths)
+  @stretches = proof_only(@stretches + [stretch])
   @cut_to = stretch.own.end
   if @cut_to == segment.end { @segments.pop_front() }
   stretch
