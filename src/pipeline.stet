@@ -9,7 +9,7 @@ import ./recording { Block, position_limit }
 import ./report { Report }
 import ./seams { Rules }
 import ./source { Source }
-import ./stitcher { Job, Stitcher }
+import ./stitcher { Job, Piece, Stitcher }
 
 pub type WorkerCount = Int where 1 <= it <= 65_536
 
@@ -40,6 +40,19 @@ pub type Pipeline {
   // No sample has been forgotten that a rerun or a later stretch could be fed.
   claim every stretch in @stitcher.stretches() { @source.held_from <= stretch.reach.start }
   claim @source.held_from <= (@source.cutter.stretches.last()?.reach.start else -position_limit)
+  // The result ends where the last of the other stretches does.
+  claim @report.end == @source.cutter.stretches[..@done_count()].last()?.own.end
+
+spec fn Pipeline.was_recorded(self, position: Int) -> Bool { @source.cutter.was_recorded(position) }
+
+// The recording has a sample here, beyond the end of the result so far.
+spec fn Pipeline.is_owed(self, position: Int) -> Bool {
+  @was_recorded(position) and if @report.end is some(end) { position >= end }
+}
+
+spec fn Pipeline.is_complete(self) -> Bool {
+  @source.cutter.has_ended and every position: Int { not @is_owed(position) }
+}
 
 // How many stretches have had their piece given out.
 spec fn Pipeline.done_count(self) -> Int {
@@ -55,6 +68,8 @@ pub fn Pipeline.new(take source: Source, rules: Rules, workers: WorkerCount) -> 
 // Passes the result to `save`, and prints the list of gaps and unsettled seams as it finds them.
 // The first failure stops every filter.
 pub fn Pipeline.run(edit self, filter: Filter, save: fn([u8]) fails io.Error) -> Report {
+  claim if succeeds { @is_complete() and result == @report }
+
   workers = @workers
   with Waiting = Queue<Batch>.new(workers), Finished = Queue<Batch>.new(workers) {
     _ = tasks.all(() => @coordinate(save), () => tasks.each_index(workers, _ => work(filter)))
@@ -71,10 +86,11 @@ fn work(filter: Filter) {
 }
 
 fn Pipeline.coordinate(edit self, save: fn([u8]) fails io.Error) {
+  claim if succeeds { @is_complete() }
+
   loop {
     @start_jobs()
-    if @stitcher.next_piece() is some(piece) {
-      findings = @report.note(piece)
+    if @next_piece() is some((piece, findings)) {
       if not findings.is_empty() { io.write_stdout(findings) }
       for part in format(piece.block) { save(part) }
     } else if @jobs_out > 0 {
@@ -90,8 +106,49 @@ fn Pipeline.coordinate(edit self, save: fn([u8]) fails io.Error) {
   queue.close(waiting)
 }
 
+// Returns the next piece of the result if it's ready, and the list's lines about it.
+fn Pipeline.next_piece(edit self) -> (Piece, Text)? {
+  claim @source == old @source
+  claim if result is none { self == old self }
+
+  // The piece has the very next samples of the recording: none is skipped, repeated or made up.
+  claim if result is some((piece, _)) {
+    every position: Int {
+      (piece.block.start <= position < piece.block.end())
+        == ((old self).is_owed(position) and not @is_owed(position))
+    }
+  }
+
+  // The list gives the whole of any gap before the piece, and only a real one.
+  claim if result is some((piece, findings)) {
+    spec first = old @report.end else piece.block.start
+    findings.bytes == report.gap_line(first, piece.block.start - 1) + report.seam_line(piece)
+      and (every position in first..piece.block.start { not @was_recorded(position) })
+      and (old @report.end is none or @was_recorded(first - 1))
+  }
+
+  // Wherever the recording runs on from one piece to the next, their seam is accepted or flagged.
+  // It's flagged only after the longest run-up that the user and the recording allow.
+  claim if result is some((piece, _)) {
+    spec start = piece.block.start
+    (piece.seam is :no_seam) == not @was_recorded(start - 1)
+      and if piece.seam is :unsettled(run_up, _) {
+        run_up == @source.cutter.lengths.max_run_up or not @was_recorded(start - run_up - 1)
+      }
+  }
+
+  piece = try @stitcher.next_piece()
+  findings = @report.note(piece)
+  (piece, findings)
+}
+
 // Gives each idle worker a job. Reruns come first, and more is read only when none is needed.
 fn Pipeline.start_jobs(edit self) {
+  claim @report == old @report
+  claim if succeeds {
+    @jobs_out > 0 or @stitcher.stretch_count() > 0 or @source.cutter.is_finished()
+  }
+
   while @jobs_out < @workers {
     if @stitcher.start_job() is some(job) {
       batch = Batch { job, values: @source.values(job.feed()) }

@@ -63,6 +63,8 @@ pub fn Source.next_stretch(edit self) -> Stretch? {
       old @cutter.stretches
     }
 
+  claim if succeeds and result is none { @cutter.is_finished() }
+
   loop {
     if @cutter.next() is some(stretch) { return stretch }
     if @cutter.has_ended { return none }

@@ -26,6 +26,7 @@ pub data Piece { block: Block, seam: Seam }
 
 type Slot { stretch: Stretch, attempts: List<Attempt> = [], is_running: Bool = false }
   claim every attempt in @attempts { attempt.outputs.size == @stretch.kept().size() }
+  claim every attempt in @attempts { attempt.run_up <= @stretch.longest_run_up() }
 
 pub type Stitcher {
   rules: Rules,
@@ -44,6 +45,8 @@ pub type Stitcher {
     }
   }
   claim every method except [finish_job] { @runs == old @runs }
+  claim every method except [next_piece] { @left == old @left }
+  claim every method { @rules == old @rules }
 
 pub fn Stitcher.new(rules: Rules) -> Stitcher { Stitcher { rules } }
 
@@ -141,13 +144,17 @@ pub fn Stitcher.next_piece(edit self) -> Piece? {
   }
 
   claim if result is some(piece) {
+    (piece.seam is :no_seam) == not (old @slots)[0].stretch.has_seam()
+  }
+
+  claim if result is some(piece) {
     spec stretch = (old @slots)[0].stretch
     match piece.seam {
       :no_seam => not stretch.has_seam()
       :accepted(_) => (old @left).values.size > 0
         and (old @left).start == piece.block.start
         and agree((old @left).values, piece.block.values + @left.values, @rules.tolerance)
-      :unsettled(run_up, _) => run_up >= stretch.longest_run_up()
+      :unsettled(run_up, _) => run_up == stretch.longest_run_up()
         and not agree((old @left).values, piece.block.values + @left.values, @rules.tolerance)
     }
   }

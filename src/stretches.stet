@@ -136,6 +136,7 @@ pub type Cutter {
   }
   // The last segment is kept for as long as it may grow.
   claim @has_ended or @added.is_empty() or @segments.last()?.end == @end
+  claim every method { @lengths == old @lengths }
 
 pub spec fn Cutter.was_recorded(self, position: Int) -> Bool {
   any span in @added { span.has(position) }
@@ -148,6 +149,11 @@ pub spec fn Cutter.is_uncut(self, position: Int) -> Bool {
 // The recording has no sample at this position, and that isn't because it hasn't been read yet.
 pub spec fn Cutter.is_missing(self, position: Int) -> Bool {
   not @was_recorded(position) and (position < @end or @has_ended)
+}
+
+// The recording has ended, and all of it has been cut.
+pub spec fn Cutter.is_finished(self) -> Bool {
+  @has_ended and every position: Int { not @is_uncut(position) }
 }
 
 // `beyond` is the position that a longer part would take next.
@@ -212,9 +218,7 @@ pub fn Cutter.next(edit self) -> Stretch? {
   }
 
   claim if result is none { self == old self }
-  claim if result is none and @has_ended {
-    every position: Int { not @is_uncut(position) }
-  }
+  claim if result is none and @has_ended { @is_finished() }
 
   segment = try @segments.first()
   start = max(segment.start, @cut_to)
