@@ -13,7 +13,7 @@ import ./filter { Filter, FilterFailed }
 import ./pipeline { Pipeline, WorkerCount }
 import ./report { Report }
 import ./seams { Rules, Tolerance }
-import ./source { Source }
+import ./source { ReadSize, Source }
 import ./stretches { Length, Lengths, PositiveLength }
 
 // Filters a long recording in overlapping stretches. Lengths are in samples.
@@ -62,7 +62,7 @@ fn open_recording(recording: Path?, result: Path) -> io.Reader {
   redirected.into_reader()
 }
 
-fn run(options: Options) -> Report {
+fn run(options: Options, read_size: ReadSize) -> Report {
   lengths = Lengths {
     stretch: options.stretch,
     max_run_up: options.max_run_up,
@@ -78,7 +78,8 @@ fn run(options: Options) -> Report {
 
   rules = Rules { first_run_up: options.run_up, tolerance: options.tolerance }
   input = open_recording(options.recording?.path(), options.result.path())
-  var pipeline = Pipeline.new(Source.new(input, lengths), rules, options.jobs else cores.count())
+  source = Source.new(input, read_size, lengths)
+  var pipeline = Pipeline.new(source, rules, options.jobs else cores.count())
 
   // The list is printed inside the save, so that no result appears whose list was lost.
   var report = Report.new()
@@ -87,8 +88,8 @@ fn run(options: Options) -> Report {
   report
 }
 
-fn run_and_report(options: Options) -> u8 {
-  report = run(options) catch e {
+fn run_and_report(options: Options, read_size: ReadSize = ReadSize {}) -> u8 {
+  report = run(options, read_size) catch e {
     if tasks.is_canceled() { return io.report(exit_trouble, "seamless: interrupted") }
     exit_code = if e is FilterFailed(_) { exit_filter_failed } else { exit_trouble }
     return io.report(exit_code, "seamless: {e}")

@@ -29,6 +29,24 @@ fn with_tool(scene: fn()) {
   )
 }
 
+// Like `with_tool`, but the command reads its recording a little at a time.
+fn with_small_reads(read_size: ReadSize, scene: fn()) {
+  scenarios.run(
+    () => run_and_report(cli.read<Options>("seamless") catch e { return cli.report(e) }, read_size),
+    autostart: false,
+    other_programs: moving_sum,
+    scene,
+  )
+}
+
+fn expect_as_in_model(case: Case, jobs: Int) {
+  expected = case.expected()
+  ran = run_command("-o out -j {jobs} {case.arguments()}", input: case.recording())
+  expect ran.stdout == expected.list
+  expect read_file("out") == expected.result
+  expect ran.exit_code == Int(expected.list.contains("unsettled"))
+}
+
 test "a run-up carries the filter over a seam, but not over a gap" with scenarios {
   with_tool(() => {
     expect run_command("-i in -o out --stretch 2 --run-up 1 sum 3") == CommandResult {
@@ -70,12 +88,35 @@ test "the result and the list match a plain model, for any number of jobs" (
   case: Case,
   jobs: model.Small,
 ) with scenarios {
-  expected = case.expected()
-  with_tool(() => {
-    ran = run_command("-o out -j {jobs} {case.arguments()}", input: case.recording())
-    expect ran.stdout == expected.list
-    expect read_file("out") == expected.result
-    expect ran.exit_code == Int(expected.list.contains("unsettled"))
+  with_tool(() => expect_as_in_model(case, jobs))
+}
+
+// The model's lines have up to 7 bytes, so an excerpt has from one line to a few.
+type FewBytes = Int where 7 <= it <= 24
+type FewExcerpts = Int where 1 <= it <= 3
+
+test "they match the model when seams, gaps and reruns straddle reads" (
+  case: Case,
+  jobs: model.Small,
+  excerpts: FewExcerpts,
+  bytes_per_excerpt: FewBytes,
+) with scenarios {
+  with_small_reads(ReadSize { excerpts, bytes_per_excerpt }, () => expect_as_in_model(case, jobs))
+}
+
+test "a bad line in a later read has its own number, and leaves no partial result" with scenarios {
+  read_size = ReadSize { excerpts: each(1, 2), bytes_per_excerpt: each(6, 8, 12) }
+  (line, problem) = each(
+    ("5 0", "the position isn't after the one before it"),
+    ("6 x", "expected a position and a value, both integers of 64 bits"),
+    ("6 1234567890", "the line is far too long to be a sample"),
+  )
+  with_small_reads(read_size, () => {
+    write_file("out", "earlier")
+    recording = "1 1\n\n2 2\r\n3 3\n# a\n4 4\n5 5\n# b\n# c\n{line}\n7 7\n"
+    expect run_command("-o out -j 1 --stretch 1 --overlap 1 sum 1", input: recording)
+      == CommandResult { exit_code: 2, stderr: "seamless: line 10 of the recording: {problem}\n" }
+    expect read_file("out") == "earlier"
   })
 }
 

@@ -5,14 +5,19 @@ import io
 import ./recording { BadLine, Block, Excerpt, Parsed, are_ascending, has_sample, position_limit }
 import ./stretches { Cutter, Lengths, Span, Stretch }
 
-// Each read is shared among the cores, an excerpt at a time.
-const excerpts_per_read = 32
+pub type Count = Size where it > 0
 
-// A line has to fit in an excerpt, so a file that isn't text can't fill the memory.
-const bytes_per_excerpt = 256 << 10
+// How much is read at a time. Tests make it small, so that a short recording takes many reads.
+pub data ReadSize {
+  // Each read is shared among the cores, an excerpt at a time.
+  excerpts: Count = 32,
+  // A line has to fit in an excerpt, so a file that isn't text can't fill the memory.
+  bytes_per_excerpt: Count = 256 << 10,
+}
 
 pub type Source {
   input: io.Reader,
+  read_size: ReadSize,
   lines_read: Int = 0,
   pub readonly cutter: Cutter,
   blocks: Deque<Block> = Deque(),
@@ -47,10 +52,10 @@ pub spec fn Source.is_new(self) -> Bool {
   @cutter.stretches.is_empty() and @held_from == -position_limit
 }
 
-pub fn Source.new(take input: io.Reader, lengths: Lengths) -> Source {
+pub fn Source.new(take input: io.Reader, read_size: ReadSize, lengths: Lengths) -> Source {
   claim result.is_new()
 
-  Source { input, cutter: Cutter.new(lengths) }
+  Source { input, read_size, cutter: Cutter.new(lengths) }
 }
 
 // Returns none after the last stretch.
@@ -76,12 +81,12 @@ fn Source.read_more(edit self) {
   claim @held_from == old @held_from and @cutter.stretches == old @cutter.stretches
 
   var excerpts = List<Excerpt>()
-  while excerpts.size < excerpts_per_read and @read_excerpt() is some(excerpt) {
+  while excerpts.size < @read_size.excerpts and @read_excerpt() is some(excerpt) {
     excerpts.push(excerpt)
   }
 
   for parsed in take cores.map(excerpts, excerpt => excerpt.parse()) { @add(parsed) }
-  if excerpts.size < excerpts_per_read { @cutter.end_recording() }
+  if excerpts.size < @read_size.excerpts { @cutter.end_recording() }
 }
 
 fn Source.add(edit self, take parsed: Parsed) {
@@ -100,10 +105,10 @@ fn Source.add(edit self, take parsed: Parsed) {
 // Returns none at the end of the input.
 fn Source.read_excerpt(edit self) -> Excerpt? {
   first_line = @lines_read + 1
-  var size = @input.fill(bytes_per_excerpt)
+  var size = @input.fill(@read_size.bytes_per_excerpt)
   if size == 0 { return none }
-  if size >= bytes_per_excerpt {
-    line_feed = @input.buffered()[..bytes_per_excerpt].find_last('\n')
+  if size >= @read_size.bytes_per_excerpt {
+    line_feed = @input.buffered()[..@read_size.bytes_per_excerpt].find_last('\n')
     size = 1 + (line_feed else fail BadLine { line_number: first_line, problem: :too_long })
   }
 
