@@ -1,8 +1,12 @@
 // Reads a recording a stretch at a time, and holds just the samples that may still be fed to a
 // filter.
+part proofs/source
+
 import cores
 import io
-import ./recording { BadLine, Block, Excerpt, Parsed, are_ascending, has_sample, position_limit }
+import ./recording {
+  BadLine, Block, Excerpt, Parsed, are_ascending, has_line_for, has_sample, position_limit,
+}
 import ./stretches { Cutter, Lengths, Span, Stretch }
 
 pub type Count = Size where it > 0
@@ -42,6 +46,27 @@ pub spec fn Source.has_read(self, position: Int, value: Int) -> Bool {
   has_sample(@blocks_read, position, value)
 }
 
+// Every read so far has agreed with `contents`, which is then the recording's text.
+spec fn Source.is_reading(self, contents: [u8]) -> Bool {
+  io.holds(@input.name, contents) and contents.size <= @input.end
+}
+
+spec fn is_between_lines(contents: [u8], at: Int) -> Bool {
+  at == 0 or at == contents.size or contents.get(at - 1) == '\n'
+}
+
+// The samples that were read are just those on the lines of `contents` that the input has passed.
+// The recording ends only where `contents` does.
+spec fn Source.matches(self, contents: [u8]) -> Bool {
+  at = @input.position()
+  0 <= at <= contents.size
+    and is_between_lines(contents, at)
+    and (not @cutter.has_ended or at == contents.size)
+    and every position: Int, value: Int {
+      @has_read(position, value) == has_line_for(contents[..at].line_list(), position, value)
+    }
+}
+
 // Every position in `span` was recorded, and none has been forgotten.
 pub spec fn Source.holds(self, span: Span) -> Bool {
   @held_from <= span.start
@@ -54,6 +79,9 @@ pub spec fn Source.is_new(self) -> Bool {
 
 pub fn Source.new(take input: io.Reader, read_size: ReadSize, lengths: Lengths) -> Source {
   claim result.is_new()
+  claim every contents: List<u8> {
+    if (old input).position() == 0 { result.matches(contents) }
+  }
 
   Source { input, read_size, cutter: Cutter.new(lengths) }
 }
@@ -70,6 +98,12 @@ pub fn Source.next_stretch(edit self) -> Stretch? {
 
   claim if succeeds and result is none { @cutter.is_finished() }
 
+  // No line of the recording is lost or changed, wherever a read happens to end.
+  claim never uses files except [files.read]
+  claim every contents: List<u8> {
+    if succeeds and @is_reading(contents) and (old self).matches(contents) { @matches(contents) }
+  }
+
   loop {
     if @cutter.next() is some(stretch) { return stretch }
     if @cutter.has_ended { return none }
@@ -78,15 +112,54 @@ pub fn Source.next_stretch(edit self) -> Stretch? {
 }
 
 fn Source.read_more(edit self) {
+  claim @input.name == old @input.name and @input.end == old @input.end
+  claim every contents: List<u8> {
+    if succeeds and @is_reading(contents) and (old self).matches(contents) { @matches(contents) }
+  }
+
   claim @held_from == old @held_from and @cutter.stretches == old @cutter.stretches
 
   var excerpts = List<Excerpt>()
   while excerpts.size < @read_size.excerpts and @read_excerpt() is some(excerpt) {
+    invariant @input.name == old @input.name and @input.end == old @input.end
+    invariant every contents: List<u8> {
+      if @is_reading(contents) and (old self).matches(contents) {
+        spec from = (old @input).position()
+        spec to = @input.position()
+        from <= to <= contents.size
+          and is_between_lines(contents, to)
+          and contents[..to].line_list() == contents[..from].line_list() + lines_of(excerpts)
+      }
+    }
+
+    prove every contents: List<u8> {
+      spec to = @input.position()
+      spec from = to - excerpt.text.size
+      if 0 <= from and to <= contents.size and is_between_lines(contents, from) {
+        contents[..to].line_list() == contents[..from].line_list() + contents[from..to].line_list()
+      }
+    } by {
+      lines_split(contents, @input.position() - excerpt.text.size, @input.position())
+    }
+
     excerpts.push(excerpt)
   }
 
-  for parsed in take cores.map(excerpts, excerpt => excerpt.parse()) { @add(parsed) }
+  for done, parsed in take cores.map(excerpts, excerpt => excerpt.parse()) {
+    invariant every position: Int, value: Int {
+      @has_read(position, value)
+        == ((old self).has_read(position, value)
+          or has_line_for(lines_of(excerpts[..done]), position, value))
+    }
+
+    @add(parsed)
+  }
+
   if excerpts.size < @read_size.excerpts { @cutter.end_recording() }
+}
+
+spec fn lines_of(excerpts: [Excerpt]) -> [List<u8>] {
+  excerpts.flat_map(excerpt => excerpt.text.line_list())
 }
 
 fn Source.add(edit self, take parsed: Parsed) {
@@ -104,6 +177,23 @@ fn Source.add(edit self, take parsed: Parsed) {
 
 // Returns none at the end of the input.
 fn Source.read_excerpt(edit self) -> Excerpt? {
+  claim @input.name == old @input.name and @input.end == old @input.end
+
+  // The excerpt is whole lines, and begins where the last one ended.
+  claim every contents: List<u8> {
+    spec from = (old @input).position()
+    spec to = @input.position()
+    if succeeds and @is_reading(contents) and 0 <= from <= contents.size {
+      from <= to <= contents.size
+        and is_between_lines(contents, to)
+        and if result is some(excerpt) {
+          excerpt.text == contents[from..to]
+        } else {
+          from == to == contents.size
+        }
+    }
+  }
+
   first_line = @lines_read + 1
   var size = @input.fill(@read_size.bytes_per_excerpt)
   if size == 0 { return none }
