@@ -1,6 +1,7 @@
 // These tests run the real main on a simulated machine.
 import exec { Script }
 import tasks
+import unix
 import server/scenarios {
   CommandResult, check_all_or_nothing, read_file, run_command, start_command, write_file,
 }
@@ -207,14 +208,15 @@ test "the result never replaces the recording" with scenarios {
 
 test "a signal at any moment leaves the earlier result or the whole new one" with scenarios {
   delay = 250ms * each(0..12)
+  (signal, signal_number): (unix.SignalKind, Int) = each((:hup, 1), (:int, 2), (:term, 15))
   with_tool(() => {
     write_file("out", "earlier")
     process = start_command("-i in -o out -j 2 --stretch 2 --run-up 1 sum 3")
     _ = tasks.sleep(delay)
-    process.signal(:term)
+    process.signal(signal)
     exit_code = process.wait_for_exit(3s)
     if read_file("out") == "earlier" {
-      expect exit_code == 143
+      expect exit_code == 128 + signal_number
     } else {
       expect read_file("out") == sums_of_three and process.stdout() == "gap 7 8\n"
     }

@@ -38,9 +38,10 @@ printf '0 0\n2 2\n4 4\n' > in
 mkdir results
 echo earlier > results/out
 
+# A shell starts its background commands with SIGINT ignored, and env undoes that.
 start() {
   : > pids
-  "$PROGRAM" -i in -o results/out -j 3 "$@" sh filter &
+  env --default-signal=HUP,INT "$PROGRAM" -i in -o results/out -j 3 "$@" sh filter &
   program=$!
   eventually have_started 3
 }
@@ -53,19 +54,36 @@ expect_end() {
   eventually have_ended
 }
 
-start
-kill -TERM "$program"
-expect_end 143
+expect_no_temporary_file() {
+  [ "$(ls -A results)" = out ] || complain "a temporary file was left behind"
+}
+
+# SIGHUP, SIGINT and SIGTERM. Each is checked at once, since the next run would clean up after it.
+for signal in 1 2 15; do
+  start
+  kill "-$signal" "$program"
+  expect_end $((128 + signal))
+  expect_no_temporary_file
+done
 
 start --timeout 3s
 expect_end 3
+expect_no_temporary_file
 
 start
 touch fail
 expect_end 3
+expect_no_temporary_file
 rm fail
 
-[ "$(ls -A results)" = out ] || complain "a temporary file was left behind"
+# A filter that answers but leaves a process running has failed.
+: > pids
+"$PROGRAM" -i in -o results/out -j 1 sh -c 'sleep 60 & echo $! >> pids; cat' 2> err &
+program=$!
+expect_end 3
+expect_no_temporary_file
+# Stet's runtime also prints a line of its own about that.
+[ "$(grep ^seamless: err)" = 'seamless: the filter failed on samples 0 to 0: it left a process running' ]
 
 start
 kill -KILL "$program"
