@@ -25,6 +25,8 @@
 - The filter starts afresh after a gap, so its output there hasn't settled. That isn't a seam.
 - The shortest run-up that agrees is the one that's kept. Only the run-up is widened.
 - The seam after an unsettled one is judged like any other, against the run that was written.
+- With several jobs, a rerun may start before it's known to be needed. If it fails or times out, the
+  run only fails once it turns out to be needed. The run does wait for it to end.
 - A filter isn't retried after it fails. It also fails if it leaves a process running, or prints over
   256 bytes for each sample. Its standard error is passed on.
 - `--out` has to be a regular file or /dev/null, and can't be the recording. It's replaced all at

@@ -195,6 +195,42 @@ test "a filter that fails leaves the earlier result alone" with scenarios {
   })
 }
 
+// Copies the samples 0 to 11, but fails on the third stretch's rerun. The second stretch's first
+// run is off, so until its slow rerun ends, the third seems to need one too. With an argument, the
+// third's first run is off as well, and it really does.
+fn fussy_copy(_program: Str) -> u8 {
+  input = io.read_stdin() catch _ { return 1 }
+  values = input.lines().map(line => line.to_int() else panic("a filter is fed integers"))
+  (first, is_stubborn) = (values[0], Env.args().size > 0)
+  if first == 6 {
+    Log.line("overflow")
+    return 7
+  }
+
+  if first == 0 or first == 2 { _ = tasks.sleep(1s) }
+  offset = if first == 3 or (first == 7 and is_stubborn) { first } else { 0 }
+  for value in values { Console.print("{value + offset}") }
+  0
+}
+
+test "a rerun that fails only ends the run if it was needed, for any number of jobs"
+    with scenarios {
+  command = "-o out -j {each(1..=4)} --stretch 4 --overlap 1 --run-up 1 --max-run-up 2 fussy"
+  recording = List.filled_by(12, position => "{position} {position}\n").join("")
+  scenarios.run(main, autostart: false, other_programs: fussy_copy, () => {
+    expect run_command(command, input: recording).exit_code == 0
+    expect read_file("out") == recording
+
+    write_file("out", "earlier")
+    expect run_command("{command} stubborn", input: recording) == CommandResult {
+      exit_code: 3,
+      stderr: "overflow\nseamless: the filter failed on samples 6 to 11: it exited with code 7\n",
+    }
+
+    expect read_file("out") == "earlier"
+  })
+}
+
 test "the result never replaces the recording" with scenarios {
   with_tool(() => {
     expect run_command("-i in -o ./in sum 2") == CommandResult {

@@ -4,7 +4,7 @@ import cores
 import io
 import queue { Queue, Request, Response }
 import tasks
-import ./filter { Filter }
+import ./filter { Filter, FilterFailed }
 import ./recording { Block, position_limit }
 import ./report { Report }
 import ./seams { Rules }
@@ -18,15 +18,16 @@ const stretches_per_worker = 4
 
 const samples_per_part = 1 << 14
 
-// A job with the samples to feed the filter, or on its way back, with those that the filter
-// printed.
+// A job with the samples to feed the filter.
 data Batch { job: Job, values: List<Int> }
 
+type Outcome = printed(Job, outputs: List<Int>) | guess_failed(Job, FilterFailed)
+
 shared port Waiting = Queue<Batch> { handle }
-shared port Finished = Queue<Batch> { handle }
+shared port Finished = Queue<Outcome> { handle }
 
 fn waiting(take request: Request<Batch>) -> Response<Batch> { Waiting.handle(request) }
-fn finished(take request: Request<Batch>) -> Response<Batch> { Finished.handle(request) }
+fn finished(take request: Request<Outcome>) -> Response<Outcome> { Finished.handle(request) }
 
 pub type Pipeline {
   source: Source,
@@ -66,12 +67,12 @@ pub fn Pipeline.new(take source: Source, rules: Rules, workers: WorkerCount) -> 
 }
 
 // Passes the result to `save`, and prints the list of gaps and unsettled seams as it finds them.
-// The first failure stops every filter.
+// The first failure of a run that's needed stops every filter.
 pub fn Pipeline.run(edit self, filter: Filter, save: fn([u8]) fails io.Error) -> Report {
   claim if succeeds { @is_complete() and result == @report }
 
   workers = @workers
-  with Waiting = Queue<Batch>.new(workers), Finished = Queue<Batch>.new(workers) {
+  with Waiting = Queue<Batch>.new(workers), Finished = Queue<Outcome>.new(workers) {
     _ = tasks.all(() => @coordinate(save), () => tasks.each_index(workers, _ => work(filter)))
   }
 
@@ -80,8 +81,12 @@ pub fn Pipeline.run(edit self, filter: Filter, save: fn([u8]) fails io.Error) ->
 
 fn work(filter: Filter) {
   while queue.pop(waiting) is :ok(Batch { job, values }) {
-    outputs = filter.run(job.feed(), values)
-    if not queue.put(finished, Batch { job, values: outputs }) { fail NoAnswer {} }
+    outcome = Outcome.printed(job, filter.run(job.feed(), values)) catch FilterFailed(failure) {
+      if not job.is_guess { fail failure }
+      :guess_failed(job, failure)
+    }
+
+    if not queue.put(finished, outcome) { fail NoAnswer {} }
   }
 }
 
@@ -93,10 +98,15 @@ fn Pipeline.coordinate(edit self, save: fn([u8]) fails io.Error) {
     if @next_piece() is some((piece, findings)) {
       if not findings.is_empty() { io.write_stdout(findings) }
       for part in format(piece.block) { save(part) }
+    } else if @stitcher.blocking_failure() is some(failure) {
+      fail failure
     } else if @jobs_out > 0 {
-      :ok(Batch { job, values }) = queue.pop(finished) else fail NoAnswer {}
+      :ok(outcome) = queue.pop(finished) else fail NoAnswer {}
       @jobs_out -= 1
-      @stitcher.finish_job(job, values)
+      match outcome {
+        :printed(job, outputs) => @stitcher.finish_job(job, outputs)
+        :guess_failed(job, failure) => @stitcher.fail_guess(job, failure)
+      }
     } else {
       break
     }

@@ -1,10 +1,13 @@
 // Holds the stretches that are being worked on, says which to run next, and gives them out in order
 // once their seams are decided. Runs may finish in any order.
+import ./filter { FilterFailed }
 import ./recording { Block, Position }
 import ./seams { Attempt, Rules, agree }
 import ./stretches { Length, Span, Stretch }
 
-pub data Job { stretch: Stretch, run_up: Length }
+// A guess is a rerun that's started before the other side of its seam is final, so it may not be
+// needed after all.
+pub data Job { stretch: Stretch, run_up: Length, is_guess: Bool }
 
 pub fn Job.feed(self) -> Span { @stretch.feed(@run_up) }
 
@@ -24,7 +27,9 @@ pub type Seam = no_seam | accepted(run_up: Length) | unsettled(run_up: Length, d
 // A stretch's part of the result.
 pub data Piece { block: Block, seam: Seam }
 
-type Slot { stretch: Stretch, attempts: List<Attempt> = [], is_running: Bool = false }
+type Activity = idle | running | failed(FilterFailed)
+
+type Slot { stretch: Stretch, attempts: List<Attempt> = [], activity: Activity = :idle }
   claim every attempt in @attempts { attempt.outputs.size == @stretch.kept().size() }
   claim every attempt in @attempts { attempt.run_up <= @stretch.longest_run_up() }
 
@@ -39,7 +44,8 @@ pub type Stitcher {
   claim every slot in @slots {
     every attempt in slot.attempts {
       any run in @runs {
-        run.job == Job { stretch: slot.stretch, run_up: attempt.run_up }
+        run.job.stretch == slot.stretch
+          and run.job.run_up == attempt.run_up
           and run.gave(slot.stretch.own.start, attempt.outputs)
       }
     }
@@ -77,15 +83,16 @@ pub fn Stitcher.start_job(edit self) -> Job? {
   claim if result is some(job) { @stretches().has(job.stretch) }
 
   (index, run_up) = try @find_job()
-  @slots[index].is_running = true
-  Job { stretch: @slots[index].stretch, run_up }
+  edit slot = @slots[index]
+  slot.activity = :running
+  Job { stretch: slot.stretch, run_up, is_guess: index > 0 and not slot.attempts.is_empty() }
 }
 
 fn Stitcher.find_job(self) -> (Size, Length)? {
   var left: [Int] = @left.values
   for index, slot in @slots {
     verdict = seams.judge(left, slot.stretch, slot.attempts, @rules)
-    if verdict is :try_run_up(run_up) and not slot.is_running { return (index, run_up) }
+    if verdict is :try_run_up(run_up) and slot.activity is :idle { return (index, run_up) }
     best = if verdict is :accept(chosen) { chosen } else { slot.attempts.size - 1 }
     left = if best < 0 { [] } else { slot.attempts[best].outputs[slot.stretch.own.size()..] }
   }
@@ -106,7 +113,31 @@ pub fn Stitcher.finish_job(edit self, job: Job, outputs: [Int]) {
   edit slot = @slots.first_where(each => each.stretch == job.stretch) else return
   kept = outputs[job.run_up..job.run_up + job.stretch.kept().size()]
   slot.attempts.push(Attempt { run_up: job.run_up, outputs: kept })
-  slot.is_running = false
+  slot.activity = :idle
+}
+
+// Keeps the failure of a guess until it's known whether that run was needed. If it ended the run
+// at once, a recording that one job can filter might fail with more.
+pub fn Stitcher.fail_guess(edit self, job: Job, take failure: FilterFailed) {
+  require job.is_guess
+  claim @stretches() == (old self).stretches()
+
+  edit slot = @slots.first_where(each => each.stretch == job.stretch) else return
+  slot.activity = :failed(failure)
+}
+
+// Returns the failure of a guess that has turned out to be needed.
+pub fn Stitcher.blocking_failure(self) -> FilterFailed? {
+  claim if result is not none {
+    every attempt in @slots[0].attempts {
+      not agree(@left.values, attempt.outputs, @rules.tolerance)
+    }
+  }
+
+  slot = try @slots.first()
+  :failed(failure) = slot.activity else return none
+  verdict = seams.judge(@left.values, slot.stretch, slot.attempts, @rules)
+  if verdict is :try_run_up(_) { failure } else { none }
 }
 
 // Removes the first stretch and returns its piece, unless it needs another run.

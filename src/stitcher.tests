@@ -59,3 +59,29 @@ test "reruns don't take turns, and one that wasn't needed changes nothing" {
   if not wasted_ends_first { stitcher.answer(wasted, 9) }
   expect stitcher.stretch_count() == 0 and stitcher.start_job() is none
 }
+
+test "a guess that fails isn't retried, and only counts once it's known to be needed" {
+  var stitcher = three_stretches()
+  jobs = [stitcher.expect_job(0, 0), stitcher.expect_job(2, 1), stitcher.expect_job(4, 1)]
+  is_needed = each(true, false)
+  stitcher.answer(jobs[0], 5)
+  stitcher.answer(jobs[1], 8)
+  stitcher.answer(jobs[2], if is_needed { 6 } else { 5 })
+  expect stitcher.pieces() == [(5, :no_seam)]
+
+  rerun = stitcher.expect_job(2, 2)
+  guess = stitcher.expect_job(4, 2)
+  expect guess.is_guess and not rerun.is_guess and not jobs.any(job => job.is_guess)
+
+  failure = FilterFailed { feed: guess.feed(), fault: :timed_out }
+  stitcher.fail_guess(guess, failure)
+  expect stitcher.blocking_failure() is none and stitcher.start_job() is none
+
+  stitcher.answer(rerun, 5)
+  expect stitcher.next_piece()?.seam == :accepted(2) and stitcher.start_job() is none
+  if is_needed {
+    expect stitcher.blocking_failure() == failure and stitcher.pieces() == []
+  } else {
+    expect stitcher.blocking_failure() is none and stitcher.pieces() == [(5, :accepted(1))]
+  }
+}
