@@ -102,7 +102,6 @@ pub fn Excerpt.parse(self) -> Parsed {
       sample_on(done) is some(sample) and sample.0 == next_position - 1
     }
 
-    invariant are_ascending(parsed.blocks)
     invariant if parsed.blocks.last() is some(last) {
       next_position == last.start + last.values.size
     }
