@@ -55,22 +55,44 @@ Memory grows with `--jobs` and the lengths, and not with the recording. On four 
 at 100 Hz went through `cat` in 48 s and 142 MB (slow/months.sh).
 
 ## What's proved
-- Given the positions that were read, the stretches take each one exactly once, in order, and no
-  run-up, overlap or look-ahead reaches a position that wasn't recorded (src/stretches.stet).
-- A stretch's piece of the result starts at its position, and has one value for each of its samples
-  (src/stitcher.stet).
-- A seam is accepted only if the two runs that supply the result agree within the tolerance all
-  through their overlap. Any other seam is marked unsettled, and only after the stretch's longest
-  run-up was tried (src/seams.stet, src/stitcher.stet).
+These hold for any recording, any lengths, and any order in which runs finish. They say what a run
+gives if it succeeds. That it does succeed is only tested.
+
+- **Reading.** The samples that are read are just those on the recording's lines, each with its own
+  position and value, wherever a read happens to end. The recording isn't taken to end before its
+  input does. This assumes that the input doesn't change meanwhile (src/source.stet,
+  src/recording.stet).
+- **No stretch reaches across a gap,** with its run-up, overlap or look-ahead. The stretch, its
+  overlap, its look-ahead and its longest run-up have the lengths that were asked for, unless a gap
+  or an end of the recording cuts them short (src/stretches.stet).
+- **Every sample has one output, at the same position.** The pieces of the result have each recorded
+  position once, in order, and no others (src/pipeline.stet). The proofs follow a value in four
+  steps, and handing it from each to the next is only tested:
+  1. The samples for a run or a rerun are still held, and are those that were read at its positions
+     (src/source.stet).
+  2. They become the filter's input lines in order, and its output lines are read in order
+     (src/filter.stet).
+  3. A piece has one run's outputs for the piece's own positions (src/stitcher.stet).
+  4. Its text has each value beside its position (src/recording.stet, src/pipeline.stet).
+- **Wherever two pieces touch, their seam is accepted or marked unsettled.** It's accepted only if
+  the two runs that supply the result agree within the tolerance all through their overlap. It's
+  marked only if they don't, and the later one had the longest run-up that's allowed and that the
+  recording has room for (src/seams.stet, src/stitcher.stet, src/pipeline.stet).
+- **Every gap and every unsettled seam has its line** for the list. A gap's line gives just the
+  positions that are missing, and there are no other lines (src/report.stet, src/pipeline.stet).
+  Printing them is only tested.
 
 ## What's checked on every run
 - A filter prints exactly one integer for each sample, and exits with 0.
 - A stretch with a seam starts where the last piece ended, and there's an overlap to compare.
-- No stretch is left undecided at the end.
+- No stretch is left undecided at the end. The proof that no sample is left out relies on this.
 
 ## What's only tested
-- Reading and writing the text, passing the right samples to each filter and back, the list and the
-  exit code. The whole program is compared with a plain model on generated recordings
-  (src/model.tests), and real filters with an uncut run (test/run.sh).
+- Passing the options on, handing samples to the workers and through the filter's pipes, saving the
+  pieces, printing the list, and the exit code. The whole program is compared with a plain model on
+  generated recordings, both in one read and in many (src/model.tests). Real filters are compared
+  with an uncut run (test/run.sh), also with reruns on a large recording (test/reruns.sh).
+- The run-up doubles for each rerun, and a bad line is reported with its number.
 - The result doesn't depend on `--jobs` or on timing, if the filter always gives the same answers.
+  That includes a filter that fails on a rerun which turns out not to be needed.
 - A failure, a signal or a power loss leaves no partial result, and no filter running.
