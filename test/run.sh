@@ -63,3 +63,10 @@ cmp uncut out
 # The recording is never replaced, even when it comes by standard input.
 expect_exit 2 "$PROGRAM" -o out sed s/^/1/ < out
 cmp uncut out
+
+# Nor is it when a script has already read its first line.
+{ read -r _; expect_exit 2 "$PROGRAM" -o out sed s/^/1/; } < out
+cmp uncut out
+
+# The result would take the place of the list.
+expect_exit 2 "$PROGRAM" -i in -o list cat
