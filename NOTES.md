@@ -29,6 +29,8 @@
   run only fails once it turns out to be needed. The run does wait for it to end.
 - A filter isn't retried after it fails. It also fails if it leaves a process running, or prints over
   256 bytes for each sample. Its standard error is passed on.
-- `--out` has to be a regular file or /dev/null, and can't be the recording. It's replaced all at
-  once, at the end. After SIGKILL a hidden temporary file may stay beside it until the next run.
+- `--out` has to be a regular file or /dev/null, and can't be the recording or the file that the list
+  is printed to. A recording that comes through a pipe can't be recognized.
+- `--out` is replaced all at once, at the end. After SIGKILL a hidden temporary file may stay beside
+  it until the next run.
 - The list is printed as the run goes. If it can't be printed, the run fails.

@@ -46,20 +46,18 @@ const exit_unsettled: u8 = 1
 const exit_trouble: u8 = 2
 const exit_filter_failed: u8 = 3
 
-// Opens the recording, unless saving the result would replace it.
-fn open_recording(recording: Path?, result: Path) -> io.Reader {
-  refusal: error.Sentence = "--out is the recording, which would be lost"
-  if recording is some(path) {
-    error.check(not io.is_same_file(path, result), refusal)
-    return io.reader(path)
-  }
-
-  redirected = io.open_stdin() else return io.stdin()
-  if io.stat(result) is some(saved) {
-    error.check(not saved.is_same_file(redirected.stat()), refusal)
-  }
-
-  redirected.into_reader()
+// Fails if saving the result would destroy the recording or the list. The standard streams go by
+// their paths, since `io.open_stdin` doesn't find a file that's partly read or open for writing.
+fn check_replaceable(result: Path, recording: Path?) {
+  if io.stat(result)?.kind != :file { return }
+  error.check(
+    not io.is_same_file(recording else "/dev/stdin", result),
+    "--out is the recording, which would be lost",
+  )
+  error.check(
+    not io.is_same_file("/dev/stdout", result),
+    "--out is where the list is printed, which would be lost",
+  )
 }
 
 fn run(options: Options, read_size: ReadSize) -> Report {
@@ -77,7 +75,8 @@ fn run(options: Options, read_size: ReadSize) -> Report {
   }
 
   rules = Rules { first_run_up: options.run_up, tolerance: options.tolerance }
-  input = open_recording(options.recording?.path(), options.result.path())
+  check_replaceable(options.result.path(), options.recording?.path())
+  input = io.reader_or_stdin(options.recording?.path())
   source = Source.new(input, read_size, lengths)
   var pipeline = Pipeline.new(source, rules, options.jobs else cores.count())
 
