@@ -70,3 +70,7 @@ cmp uncut out
 
 # The result would take the place of the list.
 expect_exit 2 "$PROGRAM" -i in -o list cat
+
+# Python's multiprocessing has a helper that ends just after the filter, as this one does.
+expect_exit 0 "$PROGRAM" -i in -o out sh -c 'cat; sleep 0.2 &'
+cmp in out
