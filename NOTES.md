@@ -27,8 +27,9 @@
 - The seam after an unsettled one is judged like any other, against the run that was written.
 - With several jobs, a rerun may start before it's known to be needed. If it fails or times out, the
   run only fails once it turns out to be needed. The run does wait for it to end.
-- A filter isn't retried after it fails. It also fails if it leaves a process running, or prints over
-  256 bytes for each sample. Its standard error is passed on.
+- A filter isn't retried after it fails. It also fails if a process that it started is still running
+  5 seconds after it ends, or if it prints over 256 bytes for each sample. Its standard error is
+  passed on.
 - `--out` has to be a regular file or /dev/null, and can't be the recording or the file that the list
   is printed to. A recording that comes through a pipe can't be recognized.
 - `--out` is replaced all at once, at the end. After SIGKILL a hidden temporary file may stay beside

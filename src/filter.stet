@@ -38,6 +38,9 @@ FilterFailed is Shown {
 // An integer takes at most 20 bytes. This leaves room for padding, and stops a runaway filter.
 const max_bytes_per_sample = 256
 
+// A filter's helpers often end just after it does. One that takes longer has been left running.
+const helper_grace = 5s
+
 // Pipes `values`, the samples at `feed`, through a new process, and returns what it made of them.
 pub fn Filter.run(self, feed: Span, values: [Int]) -> List<Int> {
   claim if succeeds { result.size == values.size }
@@ -60,7 +63,7 @@ pub fn Filter.run(self, feed: Span, values: [Int]) -> List<Int> {
 
 fn Filter.pipe(self, input: [u8], max_output_bytes: Int) -> List<u8> {
   // A filter is often a script, and a tree also ends the processes that the script started.
-  options = exec.Start { error: :inherit, group: :tree(0s) }
+  options = exec.Start { error: :inherit, group: :tree(helper_grace) }
   command = exec.any_program(@program, @arguments)
   ran = exec.run(command, options, @timeout, max_output_bytes, input) catch e {
     fail match e.result.status {
