@@ -195,14 +195,15 @@ test "a filter that fails leaves the earlier result alone" with scenarios {
   })
 }
 
-// Copies the samples 0 to 11, but fails on the third stretch's rerun. The second stretch's first
-// run is off, so until its slow rerun ends, the third seems to need one too. With an argument, the
-// third's first run is off as well, and it really does.
-fn fussy_copy(_program: Str) -> u8 {
+// Copies the samples 0 to 11, but fails on the third stretch's rerun, or as "stuck" hangs there.
+// The second stretch's first run is off, so until its slow rerun ends, the third seems to need one
+// too. With an argument, the third's first run is off as well, and it really does.
+fn fussy_copy(program: Str) -> u8 {
   input = io.read_stdin() catch _ { return 1 }
   values = input.lines().map(line => line.to_int() else panic("a filter is fed integers"))
   (first, is_stubborn) = (values[0], Env.args().size > 0)
   if first == 6 {
+    if program == "stuck" { _ = tasks.sleep(forever) }
     Log.line("overflow")
     return 7
   }
@@ -213,21 +214,32 @@ fn fussy_copy(_program: Str) -> u8 {
   0
 }
 
+const fussy_lengths = "--stretch 4 --overlap 1 --run-up 1 --max-run-up 2"
+const twelve_samples = List.filled_by(12, position => "{position} {position}\n").join("")
+
 test "a rerun that fails only ends the run if it was needed, for any number of jobs"
     with scenarios {
-  command = "-o out -j {each(1..=4)} --stretch 4 --overlap 1 --run-up 1 --max-run-up 2 fussy"
-  recording = List.filled_by(12, position => "{position} {position}\n").join("")
+  command = "-o out -j {each(1..=4)} {fussy_lengths} fussy"
   scenarios.run(main, autostart: false, other_programs: fussy_copy, () => {
-    expect run_command(command, input: recording).exit_code == 0
-    expect read_file("out") == recording
+    expect run_command(command, input: twelve_samples).exit_code == 0
+    expect read_file("out") == twelve_samples
 
     write_file("out", "earlier")
-    expect run_command("{command} stubborn", input: recording) == CommandResult {
+    expect run_command("{command} stubborn", input: twelve_samples) == CommandResult {
       exit_code: 3,
       stderr: "overflow\nseamless: the filter failed on samples 6 to 11: it exited with code 7\n",
     }
 
     expect read_file("out") == "earlier"
+  })
+}
+
+test "a rerun that hangs isn't waited for if it wasn't needed" with scenarios {
+  command = "-i in -o out -j {each(1..=4)} {fussy_lengths} stuck"
+  scenarios.run(main, autostart: false, other_programs: fussy_copy, () => {
+    write_file("in", twelve_samples)
+    expect start_command(command).wait_for_exit(5s) == 0
+    expect read_file("out") == twelve_samples
   })
 }
 
