@@ -9,9 +9,15 @@ import ./model { Case }
 
 // Stands in for the filter "sum N [AHEAD]", which adds up the latest N samples and the next AHEAD.
 fn moving_sum(_program: Str) -> u8 {
+  print_sums(fed_values() catch _ { return 1 })
+}
+
+fn fed_values() -> List<Int> {
+  io.read_stdin().lines().map(line => line.to_int() else panic("a filter is fed integers"))
+}
+
+fn print_sums(values: [Int]) -> u8 {
   numbers = Env.args().map(word => word.to_int() else panic("sum takes numbers"))
-  input = io.read_stdin() catch _ { return 1 }
-  values = input.lines().map(line => line.to_int() else panic("a filter is fed integers"))
   _ = tasks.sleep(100ms * values.sum().floor_mod(7))  // This makes runs end out of order.
   for sum in model.sums(values, numbers[0], numbers.get(1) else 0) { Console.print("{sum}") }
   0
@@ -90,6 +96,30 @@ test "the result and the list match a plain model, for any number of jobs" (
   jobs: model.Small,
 ) with scenarios {
   with_tool(() => expect_as_in_model(case, jobs))
+}
+
+type Misbehavior = hang | exit_with_error | print_nothing
+
+// Like `moving_sum`, but misbehaves on any input that isn't one of the `needed`.
+fn picky_sum(needed: [List<Int>], misbehavior: Misbehavior) -> u8 {
+  values = fed_values() catch _ { return 1 }
+  if needed.has(values) { return print_sums(values) }
+  if misbehavior is :hang { _ = tasks.sleep(forever) }
+  if misbehavior is :exit_with_error { 7 } else { 0 }
+}
+
+test "whatever a filter does on runs that the model doesn't make, they match it" (
+  case: Case,
+  jobs: model.Small,
+  misbehavior: Misbehavior,
+) with scenarios {
+  needed = case.expected().feeds
+  scenarios.run(
+    main,
+    autostart: false,
+    other_programs: _ => picky_sum(needed, misbehavior),
+    () => expect_as_in_model(case, jobs),
+  )
 }
 
 // The model's lines have up to 7 bytes, so an excerpt has from one line to a few.
@@ -199,8 +229,7 @@ test "a filter that fails leaves the earlier result alone" with scenarios {
 // The second stretch's first run is off, so until its slow rerun ends, the third seems to need one
 // too. With an argument, the third's first run is off as well, and it really does.
 fn fussy_copy(program: Str) -> u8 {
-  input = io.read_stdin() catch _ { return 1 }
-  values = input.lines().map(line => line.to_int() else panic("a filter is fed integers"))
+  values = fed_values() catch _ { return 1 }
   (first, is_stubborn) = (values[0], Env.args().size > 0)
   if first == 6 {
     if program == "stuck" { _ = tasks.sleep(forever) }

@@ -19,7 +19,8 @@ pub type Case {
   ahead: Tiny,
 }
 
-pub data Expected { result: Text = "", list: Text = "" }
+// `feeds` has the input of each run of the filter.
+pub data Expected { result: Text = "", list: Text = "", feeds: List<List<Int>> = [] }
 
 pub fn sums(values: [Int], width: Int, ahead: Int) -> List<Int> {
   List.filled_by(
@@ -77,7 +78,10 @@ fn Case.filter_segment(self, first: Int, values: [Int], edit expected: Expected)
   for start in 0..values.size by @stretch {
     var run_up: Int = @run_up
     loop {
-      outputs = @outputs(values, max(start - run_up, 0), start + @stretch + @overlap + @look_ahead)
+      from = max(start - run_up, 0)
+      feed = values[from..min(start + @stretch + @overlap + @look_ahead, values.size)]
+      expected.feeds.push(feed)
+      outputs = @outputs(from, feed)
       var worst = 0
       for at in start..min(start + @overlap, values.size) {
         if start > 0 { worst = max(worst, (outputs[at] - previous[at]).abs()) }
@@ -104,12 +108,10 @@ fn Case.filter_segment(self, first: Int, values: [Int], edit expected: Expected)
   }
 }
 
-// Filters the values from `from` up to `to`, and returns the outputs by their indexes.
-fn Case.outputs(self, values: [Int], from: Int, to: Int) -> Map<Int, Int> {
+// Filters values whose indexes begin at `from`, and returns the outputs by those indexes.
+fn Case.outputs(self, from: Int, feed: [Int]) -> Map<Int, Int> {
   var outputs = Map<Int, Int>()
-  for offset, sum in sums(values[from..min(to, values.size)], @width * @width, @ahead) {
-    outputs[from + offset] = sum
-  }
+  for offset, sum in sums(feed, @width * @width, @ahead) { outputs[from + offset] = sum }
 
   outputs
 }
