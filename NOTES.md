@@ -26,7 +26,7 @@
 - The shortest run-up that agrees is the one that's kept. Only the run-up is widened.
 - The seam after an unsettled one is judged like any other, against the run that was written.
 - With several jobs, a rerun may start before it's known to be needed. If it fails or times out, the
-  run only fails once it turns out to be needed. The run does wait for it to end.
+  run only fails once it turns out to be needed. If it isn't needed, it's stopped.
 - A filter isn't retried after it fails. It also fails if a process that it started is still running
   5 seconds after it ends, or if it prints over 256 bytes for each sample. Its standard error is
   passed on.

@@ -21,13 +21,27 @@ const samples_per_part = 1 << 14
 // A job with the samples to feed the filter.
 data Batch { job: Job, values: List<Int> }
 
-type Outcome = printed(Job, outputs: List<Int>) | guess_failed(Job, FilterFailed)
+type Outcome = printed(Job, outputs: List<Int>) | guess_failed(Job, FilterFailed) | not_needed
 
 shared port Waiting = Queue<Batch> { handle }
 shared port Finished = Queue<Outcome> { handle }
 
 fn waiting(take request: Request<Batch>) -> Response<Batch> { Waiting.handle(request) }
 fn finished(take request: Request<Outcome>) -> Response<Outcome> { Finished.handle(request) }
+
+// Tells the workers how far the result has got, so that they can stop runs that it has passed.
+shared port Progress = ResultEnd { advance, has_passed }
+
+type ResultEnd { position: Int = -position_limit }
+
+const advanced = tasks.Notify.new()
+
+fn ResultEnd.advance(edit self, position: Int) {
+  @position = position
+  advanced.wake_all()
+}
+
+fn ResultEnd.has_passed(self, job: Job) -> Bool { job.stretch.own.end <= @position }
 
 pub type Pipeline {
   source: Source,
@@ -72,7 +86,9 @@ pub fn Pipeline.run(edit self, filter: Filter, save: fn([u8]) fails io.Error) ->
   claim if succeeds { @is_complete() and result == @report }
 
   workers = @workers
-  with Waiting = Queue<Batch>.new(workers), Finished = Queue<Outcome>.new(workers) {
+  with Waiting = Queue<Batch>.new(workers),
+      Finished = Queue<Outcome>.new(workers),
+      Progress = ResultEnd {} {
     _ = tasks.all(() => @coordinate(save), () => tasks.each_index(workers, _ => work(filter)))
   }
 
@@ -81,13 +97,30 @@ pub fn Pipeline.run(edit self, filter: Filter, save: fn([u8]) fails io.Error) ->
 
 fn work(filter: Filter) {
   while queue.pop(waiting) is :ok(Batch { job, values }) {
-    outcome = Outcome.printed(job, filter.run(job.feed(), values)) catch FilterFailed(failure) {
-      if not job.is_guess { fail failure }
-      :guess_failed(job, failure)
+    outcome = if job.is_guess {
+      run_guess(filter, job, values)
+    } else {
+      Outcome.printed(job, filter.run(job.feed(), values))
     }
 
     if not queue.put(finished, outcome) { fail NoAnswer {} }
   }
+}
+
+// Stops the filter if the stretch's piece is given out without this run.
+fn run_guess(filter: Filter, job: Job, values: [Int]) -> Outcome {
+  outputs = tasks.cancel_when(
+    () => filter.run(job.feed(), values),
+    () => {
+      _ = advanced.wait_until(forever, () => Progress.has_passed(job))
+    },
+  ) catch e {
+    if Progress.has_passed(job) { return :not_needed }
+    FilterFailed(failure) = e else fail e
+    return :guess_failed(job, failure)
+  }
+
+  :printed(job, outputs)
 }
 
 fn Pipeline.coordinate(edit self, save: fn([u8]) fails io.Error) {
@@ -96,6 +129,7 @@ fn Pipeline.coordinate(edit self, save: fn([u8]) fails io.Error) {
   loop {
     @start_jobs()
     if @next_piece() is some((piece, findings)) {
+      Progress.advance(piece.block.end())
       if not findings.is_empty() { io.write_stdout(findings) }
       for part in format(piece.block) { save(part) }
     } else if @stitcher.blocking_failure() is some(failure) {
@@ -106,6 +140,7 @@ fn Pipeline.coordinate(edit self, save: fn([u8]) fails io.Error) {
       match outcome {
         :printed(job, outputs) => @stitcher.finish_job(job, outputs)
         :guess_failed(job, failure) => @stitcher.fail_guess(job, failure)
+        :not_needed => {}
       }
     } else {
       break
