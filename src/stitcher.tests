@@ -85,3 +85,18 @@ test "a guess that fails isn't retried, and only counts once it's known to be ne
     expect stitcher.blocking_failure() is none and stitcher.pieces() == [(5, :accepted(1))]
   }
 }
+
+// This takes well under a second. Comparing every overlap again for each job takes minutes.
+test "many stretches with long overlaps can wait behind a slow one" {
+  count = 4000
+  var cutter = Cutter.new(Lengths { stretch: 1, max_run_up: 1, overlap: 2000, look_ahead: 0 })
+  var stitcher = Stitcher.new(Rules { first_run_up: 1, tolerance: 0 })
+  cutter.add(Span { start: 0, end: count })
+  cutter.end_recording()
+  while cutter.next() is some(stretch) { stitcher.add(stretch) }
+
+  slow = stitcher.expect_job(0, 0)
+  for start in 1..count { stitcher.answer(stitcher.expect_job(start, 1), 5) }
+  stitcher.answer(slow, 5)
+  expect stitcher.pieces().size == count
+}
