@@ -1,5 +1,6 @@
 // Holds the stretches that are being worked on, says which to run next, and gives them out in order
 // once their seams are decided. Runs may finish in any order.
+import cost
 import ./filter { FilterFailed }
 import ./recording { Block, Position }
 import ./seams { Attempt, Rules, agree }
@@ -89,6 +90,9 @@ pub fn Stitcher.start_job(edit self) -> Job? {
 }
 
 fn Stitcher.find_job(self) -> (Size, Length)? {
+  // This is asked several times for each job, so its work mustn't depend on the lengths.
+  claim cost.steps() <= @slots.size
+
   var left: [Int] = @left.values
   for index, slot in @slots {
     verdict = seams.judge(left, slot.stretch, slot.attempts, @rules)
