@@ -3,7 +3,7 @@
 import cost
 import ./filter { FilterFailed }
 import ./recording { Block, Position }
-import ./seams { Attempt, Rules, agree }
+import ./seams { Attempt, Rules, Verdict, agree }
 import ./stretches { Length, Span, Stretch }
 
 // A guess is a rerun that's started before the other side of its seam is final, so it may not be
@@ -30,9 +30,26 @@ pub data Piece { block: Block, seam: Seam }
 
 type Activity = idle | running | failed(FilterFailed)
 
-type Slot { stretch: Stretch, attempts: List<Attempt> = [], activity: Activity = :idle }
+type Slot {
+  stretch: Stretch,
+  attempts: List<Attempt> = [],
+  // How the attempts compare with the neighbor's best so far. Only the first slot's is final.
+  verdict: Verdict,
+  activity: Activity = :idle,
+}
   claim every attempt in @attempts { attempt.outputs.size == @stretch.kept().size() }
   claim every attempt in @attempts { attempt.run_up <= @stretch.longest_run_up() }
+
+// Returns the index of the attempt that agrees, or else of the latest, if there's any.
+fn Slot.best(self) -> Size? {
+  if @verdict is :accept(chosen) { chosen } else { Size.of(@attempts.size - 1) }
+}
+
+// Returns what the best attempt made of the overlap with the next stretch.
+fn Slot.best_overlap(self) -> [Int] {
+  best = @best() else return []
+  @attempts[best].outputs[@stretch.own.size()..]
+}
 
 pub type Stitcher {
   rules: Rules,
@@ -71,14 +88,15 @@ pub fn Stitcher.earliest_needed(self) -> Position? {
 pub fn Stitcher.add(edit self, stretch: Stretch) {
   claim @stretches() == (old self).stretches() + [stretch]
 
-  @slots.push(Slot { stretch })
+  // With no attempt to compare, the neighbor makes no difference.
+  @slots.push(Slot { stretch, verdict: seams.judge([], stretch, [], @rules) })
 }
 
 // Returns the earliest run that seems to be needed, and that hasn't been started.
 //
 // Only the first seam's left side is final. The others are judged by their neighbor's best attempt
 // so far, so that their reruns needn't take turns. A wrong guess only wastes a run or delays one,
-// since `next_piece` judges each seam again.
+// since a seam is judged again whenever either side changes.
 pub fn Stitcher.start_job(edit self) -> Job? {
   claim @stretches() == (old self).stretches()
   claim if result is some(job) { @stretches().has(job.stretch) }
@@ -93,12 +111,8 @@ fn Stitcher.find_job(self) -> (Size, Length)? {
   // This is asked several times for each job, so its work mustn't depend on the lengths.
   claim cost.steps() <= @slots.size
 
-  var left: [Int] = @left.values
   for index, slot in @slots {
-    verdict = seams.judge(left, slot.stretch, slot.attempts, @rules)
-    if verdict is :try_run_up(run_up) and slot.activity is :idle { return (index, run_up) }
-    best = if verdict is :accept(chosen) { chosen } else { slot.attempts.size - 1 }
-    left = if best < 0 { [] } else { slot.attempts[best].outputs[slot.stretch.own.size()..] }
+    if slot.verdict is :try_run_up(run_up) and slot.activity is :idle { return (index, run_up) }
   }
 
   none
@@ -114,10 +128,25 @@ pub fn Stitcher.finish_job(edit self, job: Job, outputs: [Int]) {
   @runs = proof_only(@runs + [Run { job, outputs }])
 
   // The stretch is gone if an earlier attempt turned out to agree while this one was running.
-  edit slot = @slots.first_where(each => each.stretch == job.stretch) else return
+  index = @slots.find_where(each => each.stretch == job.stretch) else return
+  edit slot = @slots[index]
   kept = outputs[job.run_up..job.run_up + job.stretch.kept().size()]
   slot.attempts.push(Attempt { run_up: job.run_up, outputs: kept })
   slot.activity = :idle
+  @judge_from(index)
+}
+
+// Judges the slot at `first` again, and then each one whose neighbor may have a new best attempt.
+fn Stitcher.judge_from(edit self, first: Size) {
+  claim @stretches() == (old self).stretches()
+
+  for index in first..@slots.size {
+    left: [Int] = if index == 0 { @left.values } else { @slots[index - 1].best_overlap() }
+    verdict = seams.judge(left, @slots[index].stretch, @slots[index].attempts, @rules)
+    was_best = @slots[index].best()
+    @slots[index].verdict = verdict
+    if index > first and @slots[index].best() == was_best { return }
+  }
 }
 
 // Keeps the failure of a guess until it's known whether that run was needed. If it ended the run
