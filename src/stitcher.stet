@@ -199,9 +199,11 @@ pub fn Stitcher.next_piece(edit self) -> Piece? {
     }
   }
 
-  // The next seam is judged against the very run that supplied this piece.
+  // The next seam is judged over the whole overlap, against the very run that supplied this piece.
   claim if result is some(piece) {
+    spec overlap = (old @slots)[0].stretch.overlap
     @left.start == piece.block.start + piece.block.values.size
+      and @left.values.size == overlap.end - overlap.start
       and any attempt in (old @slots)[0].attempts {
         attempt.outputs == piece.block.values + @left.values
       }
