@@ -1,10 +1,10 @@
 import ./stretches { Cutter, Lengths }
 
-// Returns a stitcher with three stretches of two samples. A run-up may be 1 or 2.
-fn three_stretches() -> Stitcher {
-  var cutter = Cutter.new(Lengths { stretch: 2, max_run_up: 2, overlap: 1, look_ahead: 0 })
+// Returns a stitcher with `count` stretches of `size` samples. A run-up may be from 1 to `size`.
+fn with_stretches(count: Int, size: Int, overlap: Int = 1) -> Stitcher {
+  var cutter = Cutter.new(Lengths { stretch: size, max_run_up: size, overlap, look_ahead: 0 })
   var stitcher = Stitcher.new(Rules { first_run_up: 1, tolerance: 0 })
-  cutter.add(Span { start: 0, end: 6 })
+  cutter.add(Span { start: 0, end: count * size })
   cutter.end_recording()
   while cutter.next() is some(stretch) { stitcher.add(stretch) }
   stitcher
@@ -28,7 +28,7 @@ fn Stitcher.pieces(edit self) -> List<(Int, Seam)> {
 }
 
 test "a rerun that changes a stretch reopens the seam after it" {
-  var stitcher = three_stretches()
+  var stitcher = with_stretches(3, size: 2)
   jobs = [stitcher.expect_job(0, 0), stitcher.expect_job(2, 1), stitcher.expect_job(4, 1)]
   stitcher.answer(jobs[2], 8)
   stitcher.answer(jobs[1], 8)
@@ -43,7 +43,7 @@ test "a rerun that changes a stretch reopens the seam after it" {
 }
 
 test "reruns don't take turns, and one that wasn't needed changes nothing" {
-  var stitcher = three_stretches()
+  var stitcher = with_stretches(3, size: 2)
   for (start, run_up, value) in [(0, 0, 5), (2, 1, 8)] {
     stitcher.answer(stitcher.expect_job(start, run_up), value)
   }
@@ -61,7 +61,7 @@ test "reruns don't take turns, and one that wasn't needed changes nothing" {
 }
 
 test "a guess that fails isn't retried, and only counts once it's known to be needed" {
-  var stitcher = three_stretches()
+  var stitcher = with_stretches(3, size: 2)
   jobs = [stitcher.expect_job(0, 0), stitcher.expect_job(2, 1), stitcher.expect_job(4, 1)]
   is_needed = each(true, false)
   stitcher.answer(jobs[0], 5)
@@ -89,14 +89,29 @@ test "a guess that fails isn't retried, and only counts once it's known to be ne
 // This takes well under a second. Comparing every overlap again for each job takes minutes.
 test "many stretches with long overlaps can wait behind a slow one" {
   count = 4000
-  var cutter = Cutter.new(Lengths { stretch: 1, max_run_up: 1, overlap: 2000, look_ahead: 0 })
-  var stitcher = Stitcher.new(Rules { first_run_up: 1, tolerance: 0 })
-  cutter.add(Span { start: 0, end: count })
-  cutter.end_recording()
-  while cutter.next() is some(stretch) { stitcher.add(stretch) }
-
+  var stitcher = with_stretches(count, size: 1, overlap: 2000)
   slow = stitcher.expect_job(0, 0)
   for start in 1..count { stitcher.answer(stitcher.expect_job(start, 1), 5) }
   stitcher.answer(slow, 5)
   expect stitcher.pieces().size == count
+}
+
+type Choice = Int where 0 <= it <= 7
+
+// Each step finishes one of the running jobs with a 0 or a 1, so that many seams change.
+test "the verdicts that are kept are never out of date" (steps: List<(Choice, Bool)>) {
+  var stitcher = with_stretches(6, size: 4)
+  var running = List<Job>()
+  for (choice, is_one) in steps {
+    while stitcher.start_job() is some(job) { running.push(job) }
+    if running.is_empty() { break }
+    stitcher.answer(running.remove(choice % running.size), Int(is_one))
+    _ = stitcher.pieces()
+
+    var left: [Int] = stitcher.left.values
+    for slot in stitcher.slots {
+      expect slot.verdict == seams.judge(left, slot.stretch, slot.attempts, stitcher.rules)
+      left = slot.best_overlap()
+    }
+  }
 }
