@@ -9,6 +9,16 @@
 - **Does "one continuous result" fill the gaps?** Here it doesn't, since no input sample is there.
 - **What is written at a seam that never settled?** Here it's the result of the longest run-up,
   unblended, and the seam is listed.
+- **Should a last line with no line feed be refused?** Here it's a sample. So if a recording is cut
+  short or still being written, `3 50` may be read for `3 50002`, with no warning. Refusing it would
+  also refuse a whole file that just lacks its last line feed.
+- **Is agreeing at a seam enough?** The spec says so, but both sides can agree before the filter has
+  settled. A quiet overlap can hide a difference that shows later, and with short stretches,
+  differences within the tolerance add up. Requiring two run-ups in a row to agree as well would
+  catch more of that, but would take at least twice as long.
+- **Should the unsettled output at the start and after a gap be listed?** Here only the gap is. The
+  filter starts afresh there, which can look like an earthquake. A list of those spans would need a
+  rule for their length.
 
 ## Rules that must always hold
 1. Every sample that I recorded has exactly one filtered sample, at the same position.
@@ -20,9 +30,9 @@
 
 ## Other rules that a user would notice
 - Values have 64 bits, and positions at most 18 digits. Either may be negative.
-- A recording may have blank lines, `#` comments, tabs and CR LF. A line may have up to 256 KiB.
+- A recording may have blank lines, lines that are `#` comments, tabs and CR LF. A line may have up
+  to 256 KiB.
 - An empty recording gives an empty result. What's before the first sample or after the last is no gap.
-- The filter starts afresh after a gap, so its output there hasn't settled. That isn't a seam.
 - The shortest run-up that agrees is the one that's kept. Only the run-up is widened.
 - The seam after an unsettled one is judged like any other, against the run that was written.
 - With several jobs, a rerun may start before it's known to be needed. If it fails or times out, the
@@ -32,6 +42,7 @@
   passed on.
 - `--out` has to be a regular file or /dev/null, and can't be the recording or the file that the list
   is printed to. A recording that comes through a pipe can't be recognized.
-- `--out` is replaced all at once, at the end. After SIGKILL a hidden temporary file may stay beside
-  it until the next run.
+- `--out` is replaced all at once, at the end. After a signal other than SIGINT, SIGTERM or SIGHUP,
+  a hidden temporary file may stay beside it until the next run.
+- `--timeout` goes by the clock, so it includes time for which the run is suspended.
 - The list is printed as the run goes. If it can't be printed, the run fails.

@@ -49,7 +49,10 @@ the result. The overlap is the start of the next stretch, and is where the two a
 | `--timeout` | none | The time limit for each process, such as `5m` |
 
 Each rerun costs a whole stretch, so pass the summary's longest run-up as `--run-up` next time.
-Agreement is only seen in the overlap, so make that longer than a cycle of your slowest signal.
+
+Agreement is only seen in the overlap, so make that longer than a cycle of your slowest signal, and
+than any flat spell. The tolerance limits the jump at each seam, and not the distance from an uncut
+run. Those jumps can add up, so keep `--stretch` longer than your filter takes to settle.
 
 Memory grows with `--jobs` and the lengths, and not with the recording. On four cores, three months
 at 100 Hz went through `cat` in 48 s and 142 MB (slow/months.sh).
@@ -61,7 +64,7 @@ gives if it succeeds. That it does succeed is only tested.
 - **Reading.** The samples that are read are just those on the recording's lines, each with its own
   position and value, wherever a read happens to end. The recording isn't taken to end before its
   input does. This assumes that the input doesn't change meanwhile (src/source.stet,
-  src/recording.stet).
+  src/recording.stet). An input that was already cut short, even inside a number, is taken as whole.
 - **No stretch reaches across a gap,** with its run-up, overlap or look-ahead. The stretch, its
   overlap, its look-ahead and its longest run-up have the lengths that were asked for, unless a gap
   or an end of the recording cuts them short (src/stretches.stet).
@@ -94,5 +97,8 @@ gives if it succeeds. That it does succeed is only tested.
   with an uncut run (test/run.sh), also with reruns on a large recording (test/reruns.sh).
 - The run-up doubles for each rerun, and a bad line is reported with its number.
 - The result doesn't depend on `--jobs` or on timing, if the filter always gives the same answers.
-  That includes a filter that fails on a rerun which turns out not to be needed.
+  That includes a filter that fails or hangs on a rerun which turns out not to be needed, and one
+  whose helpers end just after it does (test/helpers.sh).
+- The result never replaces the file that the recording is read from, or that the list is printed to
+  (test/replacing.sh).
 - A failure, a signal or a power loss leaves no partial result, and no filter running.
