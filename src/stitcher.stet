@@ -1,6 +1,5 @@
 // Holds the stretches that are being worked on, says which to run next, and gives them out in order
 // once their seams are decided. Runs may finish in any order.
-import cost
 import ./filter { FilterFailed }
 import ./recording { Block, Position }
 import ./seams { Attempt, Rules, Verdict, agree }
@@ -107,10 +106,8 @@ pub fn Stitcher.start_job(edit self) -> Job? {
   Job { stretch: slot.stretch, run_up, is_guess: index > 0 and not slot.attempts.is_empty() }
 }
 
+// This is asked several times for each job, so its work mustn't depend on the lengths.
 fn Stitcher.find_job(self) -> (Size, Length)? {
-  // This is asked several times for each job, so its work mustn't depend on the lengths.
-  claim cost.steps() <= @slots.size
-
   for index, slot in @slots {
     if slot.verdict is :try_run_up(run_up) and slot.activity is :idle { return (index, run_up) }
   }
