@@ -179,7 +179,7 @@ test "options that make no sense are refused" with scenarios {
 
 test "the recording may be standard input, and may be empty" with scenarios {
   with_tool(() => {
-    expect run_command("-o out sum 1", input: "7 70").exit_code == 0
+    expect run_command("-o out sum 1", input: "7 70\n").exit_code == 0
     expect read_file("out") == "7 70\n"
     expect run_command("-o out sum 1", input: "").exit_code == 0
     expect read_file("out") == ""
@@ -200,8 +200,48 @@ test "a bad recording leaves the earlier result alone" with scenarios {
   })
 }
 
+fn cut_short_at(line_number: Int) -> CommandResult {
+  problem = "it has no line feed, so it may be cut short"
+  CommandResult {
+    exit_code: 2,
+    stderr: "seamless: line {line_number} of the recording: {problem}\n",
+  }
+}
+
+test "a recording that's cut short is refused, and leaves the earlier result alone" with scenarios {
+  (recording, line_number) =
+    each(("1 50000\n2 50001\n3 50", 3), ("1 5\r\n2 6\r", 2), ("100 5\n101 6\n10", 3), ("7 70", 1))
+  with_tool(() => {
+    write_file("out", "1 7\n5 8\n")
+    write_file("cut", recording)
+    expect run_command("-o out sum 1", input: recording) == cut_short_at(line_number)
+    expect run_command("-i cut -o out sum 1") == cut_short_at(line_number)
+    expect read_file("out") == "1 7\n5 8\n"
+
+    again = run_command("-i out -o again sum 1")
+    expect again.exit_code == 0 and again.stdout == "gap 2 4\n"
+  })
+}
+
+test "a last line that's blank or a comment needs no line feed" with scenarios {
+  last_line = each("# the end", " #", " \t", "\r")
+  with_tool(() => {
+    ran = run_command("-o out sum 1", input: "1 5\n4 6\n{last_line}")
+    expect ran.exit_code == 0 and ran.stdout == "gap 2 3\n"
+    expect read_file("out") == "1 5\n4 6\n"
+  })
+}
+
 fn printing(output: Str, code: Int = 0) -> Script {
   Script { code, steps: [:read_to_end, :stdout(output)] }
+}
+
+test "a filter's last line needs no line feed" with scenarios {
+  with_tool(() => {
+    Exec.register("terse", printing("10\n20"))
+    expect run_command("-o out terse", input: "4 1\n5 2\n").exit_code == 0
+    expect read_file("out") == "4 10\n5 20\n"
+  })
 }
 
 test "a filter that fails leaves the earlier result alone" with scenarios {
