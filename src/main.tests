@@ -223,6 +223,39 @@ test "a recording that's cut short is refused, and leaves the earlier result alo
   })
 }
 
+// The longest line has 9 bytes.
+const varied_recording = "1 10\n\n # a b\r\n2\t-200 \r\n \t\r\n 3 +30\n#\n4 4000\n"
+
+test "wherever a recording is cut, and a read ends, only whole lines give values" with scenarios {
+  recording = varied_recording[..each(0..=varied_recording.size)]
+  read_size = ReadSize { excerpts: each(1, 2, 32), bytes_per_excerpt: each(9, 10, 13, 64) }
+  lines = recording.split('\n').list()
+  last_word = lines[lines.size - 1].words().first() else "#"
+  samples = ["1 10\n", "", "", "2 -200\n", "", "3 30\n", "", "4 4000\n"]
+  with_small_reads(read_size, () => {
+    write_file("out", "earlier")
+    ran = run_command("-o out --stretch 1 --overlap 1 sum 1", input: recording)
+    if last_word.starts_with("#") {
+      expect ran.exit_code == 0 and read_file("out") == samples[..lines.size - 1].join("")
+    } else {
+      expect ran == cut_short_at(lines.size) and read_file("out") == "earlier"
+    }
+  })
+}
+
+test "a bad line is reported before a later one that's cut short, wherever a read ends"
+    with scenarios {
+  read_size = ReadSize { excerpts: each(1, 2, 32), bytes_per_excerpt: each(4..=16) }
+  (line, problem) = each(
+    ("2 0", "the position isn't after the one before it"),
+    ("3 x", "expected a position and a value, both integers of 64 bits"),
+  )
+  with_small_reads(read_size, () => {
+    expect run_command("-o out sum 1", input: "1 1\n2 2\n{line}\n4 4")
+      == CommandResult { exit_code: 2, stderr: "seamless: line 3 of the recording: {problem}\n" }
+  })
+}
+
 test "a last line that's blank or a comment needs no line feed" with scenarios {
   last_line = each("# the end", " #", " \t", "\r")
   with_tool(() => {

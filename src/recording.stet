@@ -56,9 +56,11 @@ pub spec fn sample_on(line: [u8]) -> (Int, Int)? {
   (try parsed_int(text[..split]), try parsed_int(text[split..].trim()))
 }
 
+pub spec fn is_blank_or_comment(line: [u8]) -> Bool { line.trim().first() is none | some('#') }
+
 // The line is blank, a comment, or a sample whose numbers are in range.
 spec fn is_valid(line: [u8]) -> Bool {
-  (position, value) = sample_on(line) else return line.trim().first() is none | some('#')
+  (position, value) = sample_on(line) else return is_blank_or_comment(line)
   position.abs() < position_limit and Int.min_value() <= value <= Int.max_value()
 }
 

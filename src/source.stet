@@ -52,16 +52,18 @@ spec fn Source.is_reading(self, contents: [u8]) -> Bool {
 }
 
 spec fn is_between_lines(contents: [u8], at: Int) -> Bool {
-  at == 0 or at == contents.size or contents.get(at - 1) == '\n'
+  at == 0 or contents.get(at - 1) == '\n'
 }
 
-// The samples that were read are just those on the lines of `contents` that the input has passed.
-// The recording ends only where `contents` does.
+// The samples that were read are just those on the lines of `contents` that the input has passed,
+// each of which has its line feed. The recording ends only where all that's left is one line that
+// has none, and is blank or a comment.
 spec fn Source.matches(self, contents: [u8]) -> Bool {
   at = @input.position()
   0 <= at <= contents.size
     and is_between_lines(contents, at)
-    and (not @cutter.has_ended or at == contents.size)
+    and (not @cutter.has_ended
+      or (not contents[at..].has('\n') and recording.is_blank_or_comment(contents[at..])))
     and every position: Int, value: Int {
       @has_read(position, value) == has_line_for(contents[..at].line_list(), position, value)
     }
@@ -98,7 +100,8 @@ pub fn Source.next_stretch(edit self) -> Stretch? {
 
   claim if succeeds and result is none { @cutter.is_finished() }
 
-  // No line of the recording is lost or changed, wherever a read happens to end.
+  // No line of the recording is lost or changed, and no value is taken from one that has no line
+  // feed, wherever a read happens to end.
   claim never uses files except [files.read]
   claim every contents: List<u8> {
     if succeeds and @is_reading(contents) and (old self).matches(contents) { @matches(contents) }
