@@ -9,9 +9,6 @@
 - **Does "one continuous result" fill the gaps?** Here it doesn't, since no input sample is there.
 - **What is written at a seam that never settled?** Here it's the result of the longest run-up,
   unblended, and the seam is listed.
-- **Should a last line with no line feed be refused?** Here it's a sample. So if a recording is cut
-  short or still being written, `3 50` may be read for `3 50002`, with no warning. Refusing it would
-  also refuse a whole file that just lacks its last line feed.
 - **Is agreeing at a seam enough?** The spec says so, but both sides can agree before the filter has
   settled. A quiet overlap can hide a difference that shows later, and with short stretches,
   differences within the tolerance add up. Requiring two run-ups in a row to agree as well would
@@ -27,11 +24,13 @@
 4. A seam is flagged only after the longest run-up that I allow has been tried.
 5. I get the same result however many filters run at once, and whichever finishes first.
 6. A run that fails or is stopped leaves no partial result, and no filter still running.
+7. A value is never taken from a line of my recording that has no line feed, wherever a read happens
+   to end.
 
 ## Other rules that a user would notice
 - Values have 64 bits, and positions at most 18 digits. Either may be negative.
 - A recording may have blank lines, lines that are `#` comments, tabs and CR LF. A line may have up
-  to 256 KiB.
+  to 256 KiB, counting its line feed. A longer one is refused as too long, even if it never gets one.
 - An empty recording gives an empty result. What's before the first sample or after the last is no gap.
 - The shortest run-up that agrees is the one that's kept. Only the run-up is widened.
 - The seam after an unsettled one is judged like any other, against the run that was written.

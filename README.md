@@ -26,7 +26,10 @@ Put `--max-run-up 20000` before `awk`, and the filter can't settle. The list the
 
 - **The recording** (`--in`, or standard input) has a line `POSITION VALUE` for each sample. Positions
   count samples, and have to rise. Any that are skipped are a gap. The result looks the same.
-- **The filter** is any program that reads an integer on each line, and prints one for each.
+  A last line with no line feed may have been cut short, so the recording is refused, unless that
+  line is blank or a comment. A cut exactly between two lines can't be seen.
+- **The filter** is any program that reads an integer on each line, and prints one for each. Its
+  last line needs no line feed.
 - **The list** has `gap FIRST LAST` for missing positions, and `unsettled POSITION …` for a seam just
   before that position.
 - **The exit code** is 0 if every seam was accepted, and 1 if the result has unsettled seams. It's 2
@@ -62,9 +65,10 @@ These hold for any recording, any lengths, and any order in which runs finish. T
 gives if it succeeds. That it does succeed is only tested.
 
 - **Reading.** The samples that are read are just those on the recording's lines, each with its own
-  position and value, wherever a read happens to end. The recording isn't taken to end before its
-  input does. This assumes that the input doesn't change meanwhile (src/source.stet,
-  src/recording.stet). An input that was already cut short, even inside a number, is taken as whole.
+  position and value, wherever a read happens to end. No value is taken from a line that has no line
+  feed. The recording isn't taken to end while any of its input is left, apart from a last line
+  that's blank or a comment. This assumes that the input doesn't change meanwhile (src/source.stet,
+  src/recording.stet).
 - **No stretch reaches across a gap,** with its run-up, overlap or look-ahead. The stretch, its
   overlap, its look-ahead and its longest run-up have the lengths that were asked for, unless a gap
   or an end of the recording cuts them short (src/stretches.stet).
@@ -95,7 +99,8 @@ gives if it succeeds. That it does succeed is only tested.
   pieces, printing the list, and the exit code. The whole program is compared with a plain model on
   generated recordings, both in one read and in many (src/model.tests). Real filters are compared
   with an uncut run (test/run.sh), also with reruns on a large recording (test/reruns.sh).
-- The run-up doubles for each rerun, and a bad line is reported with its number.
+- The run-up doubles for each rerun, and a bad line is reported with its number. It's reported
+  before a last line that's cut short.
 - The result doesn't depend on `--jobs` or on timing, if the filter always gives the same answers.
   That includes a filter that fails or hangs on a rerun which turns out not to be needed, and one
   whose helpers end just after it does (test/helpers.sh).

@@ -33,6 +33,7 @@ pub table Problem | message: LogLine {
   far_position    | "the position has more than 18 digits"
   out_of_order    | "the position isn't after the one before it"
   too_long        | "the line is far too long to be a sample"
+  cut_short       | "it has no line feed, so it may be cut short"
 }
 
 pub data BadLine { line_number: Int, problem: Problem }
@@ -137,6 +138,16 @@ pub fn Parsed.check_follows(self, end: Int) {
 
   if @blocks.first() is some(block) and block.start < end {
     fail BadLine { line_number: @first_sample_line, problem: :out_of_order }
+  }
+}
+
+// `line` is what follows the recording's last line feed. Nothing shows whether a sample there is
+// whole, so it's refused.
+pub fn check_unfinished(line: [u8], line_number: Int) {
+  claim succeeds == is_blank_or_comment(line)
+
+  if line.trim().first() is some(first) and first != '#' {
+    fail BadLine { line_number, problem: :cut_short }
   }
 }
 

@@ -158,7 +158,11 @@ fn Source.read_more(edit self) {
     @add(parsed)
   }
 
-  if excerpts.size < @read_size.excerpts { @cutter.end_recording() }
+  // The last line is checked after the others, so that an earlier bad one is what's reported.
+  if excerpts.size < @read_size.excerpts {
+    recording.check_unfinished(@input.buffered(), @lines_read + 1)
+    @cutter.end_recording()
+  }
 }
 
 spec fn lines_of(excerpts: [Excerpt]) -> [List<u8>] {
@@ -178,7 +182,7 @@ fn Source.add(edit self, take parsed: Parsed) {
   }
 }
 
-// Returns none at the end of the input.
+// Returns none if no whole line is left. The rest of the input is then in its buffer.
 fn Source.read_excerpt(edit self) -> Excerpt? {
   claim @input.name == old @input.name and @input.end == old @input.end
 
@@ -188,23 +192,22 @@ fn Source.read_excerpt(edit self) -> Excerpt? {
     spec to = @input.position()
     if succeeds and @is_reading(contents) and 0 <= from <= contents.size {
       from <= to <= contents.size
-        and is_between_lines(contents, to)
         and if result is some(excerpt) {
-          excerpt.text == contents[from..to]
+          excerpt.text == contents[from..to] and is_between_lines(contents, to)
         } else {
-          from == to == contents.size
+          from == to and @input.buffered() == contents[to..] and not contents[to..].has('\n')
         }
     }
   }
 
   first_line = @lines_read + 1
-  var size = @input.fill(@read_size.bytes_per_excerpt)
-  if size == 0 { return none }
-  if size >= @read_size.bytes_per_excerpt {
-    line_feed = @input.buffered()[..@read_size.bytes_per_excerpt].find_last('\n')
-    size = 1 + (line_feed else fail BadLine { line_number: first_line, problem: :too_long })
+  available = min(@input.fill(@read_size.bytes_per_excerpt), @read_size.bytes_per_excerpt)
+  line_feed = @input.buffered()[..available].find_last('\n') else {
+    if available < @read_size.bytes_per_excerpt { return none }
+    fail BadLine { line_number: first_line, problem: :too_long }
   }
 
+  size = line_feed + 1
   excerpt = Excerpt { first_line, text: @input.buffered()[..size] }
   @input.skip(size)
   @lines_read += excerpt.text.count(byte => byte == '\n')

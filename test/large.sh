@@ -14,6 +14,18 @@ cat in | "$PROGRAM" -o out sh -c 'tac | tac' > list
 cmp in out
 echo 'gap 1234567 1234569' | diff - list
 
+# Without its last digits, it's refused, from a file and from a pipe.
+mv in whole
+head -c -3 whole > in
+for reading in '"$PROGRAM" -i in' 'cat in | "$PROGRAM"'; do
+  code=0
+  eval "$reading -o out cat" > list 2> err || code=$?
+  [ "$code" = 2 ]
+  echo 'seamless: line 4999997 of the recording: it has no line feed, so it may be cut short' |
+    diff - err
+  cmp whole out
+done
+
 # Each line has 16 bytes, so a read of a power of two bytes ends just before the repeated position.
 awk 'BEGIN { for (i = 0; i < 600000; i++) printf "%13d 0\n", i - (i >= 524288) }' > in
 if "$PROGRAM" -i in -o out cat 2> err; then exit 1; fi
