@@ -167,13 +167,43 @@ test "options that make no sense are refused" with scenarios {
     "--stretch 0",
     "--overlap 0",
     "--run-up 0",
-    "--max-run-up 5",
+    "--run-up 10000 --max-run-up 5000",
     "--tolerance=-1",
     "--timeout 0s",
   )
   with_tool(() => {
     expect run_command("-i in -o out {option} sum 1").exit_code == 2
     expect read_file("out") is none
+  })
+}
+
+// Prints the number of each line, so it only settles with a run-up from the recording's start.
+fn count_lines(_program: Str) -> u8 {
+  values = fed_values() catch _ { return 1 }
+  for line_number in 1..=values.size { Console.print("{line_number}") }
+  0
+}
+
+test "either run-up may be given alone, beyond the other's default" with scenarios {
+  recording = List.filled_by(8, index => "{index + 1} {index + 1}0\n").join("")
+  lengths = "--stretch 4 --overlap 1"
+  scenarios.run(main, autostart: false, other_programs: count_lines, () => {
+    short = run_command("-o out {lengths} --max-run-up 3 count", input: recording)
+    expect short.exit_code == 1 and short.stdout == "unsettled 5 difference 1 run-up 3\n"
+
+    expect run_command("-o out {lengths} --run-up 1000000 count", input: recording)
+      == CommandResult {
+        stderr: "seamless: 8 samples, 0 gaps, 1 seam accepted (longest run-up 4), 0 unsettled\n",
+      }
+  })
+}
+
+test "the help shows the defaults of both run-ups" with scenarios {
+  (option, length) = each(("--run-up", "10000"), ("--max-run-up", "640000"))
+  with_tool(() => {
+    help = run_command("--help").stdout
+    line = help.lines().first_where(line => line.trim().starts_with(option)) else ""
+    expect line.split_in(ascii_set(" (),")).has(length)
   })
 }
 
