@@ -26,6 +26,7 @@
 6. A run that fails or is stopped leaves no partial result, and no filter still running.
 7. A value is never taken from a line of my recording that has no line feed, wherever a read happens
    to end.
+8. No run-up is longer than a `--max-run-up` that I gave.
 
 ## Other rules that a user would notice
 - Values have 64 bits, and positions at most 18 digits. Either may be negative.

@@ -51,6 +51,9 @@ the result. The overlap is the start of the next stretch, and is where the two a
 | `--jobs` | one for each CPU | Filters that run at once |
 | `--timeout` | none | The time limit for each process, such as `5m` |
 
+If you give just one of `--run-up` and `--max-run-up`, the other's default gives way to it where they
+would clash. If you give both, `--run-up` can't be the larger.
+
 Each rerun costs a whole stretch, so pass the summary's longest run-up as `--run-up` next time.
 
 Agreement is only seen in the overlap, so make that longer than a cycle of your slowest signal, and
@@ -71,7 +74,8 @@ gives if it succeeds. That it does succeed is only tested.
   src/recording.stet).
 - **No stretch reaches across a gap,** with its run-up, overlap or look-ahead. The stretch, its
   overlap, its look-ahead and its longest run-up have the lengths that were asked for, unless a gap
-  or an end of the recording cuts them short (src/stretches.stet).
+  or an end of the recording cuts them short (src/stretches.stet). So no stretch reaches back
+  further than a `--max-run-up` that you gave (src/main.stet).
 - **Every sample has one output, at the same position.** The pieces of the result have each recorded
   position once, in order, and no others (src/pipeline.stet). The proofs follow a value in four
   steps, and handing it from each to the next is only tested:
@@ -95,12 +99,13 @@ gives if it succeeds. That it does succeed is only tested.
 - No stretch is left undecided at the end. The proof that no sample is left out relies on this.
 
 ## What's only tested
-- Passing the options on, handing samples to the workers and through the filter's pipes, saving the
+- Passing the other options on, handing samples to the workers and through the filter's pipes, saving the
   pieces, printing the list, and the exit code. The whole program is compared with a plain model on
   generated recordings, both in one read and in many (src/model.tests). Real filters are compared
   with an uncut run (test/run.sh), also with reruns on a large recording (test/reruns.sh).
-- The run-up doubles for each rerun, and a bad line is reported with its number. It's reported
-  before a last line that's cut short.
+- The run-up starts and ends where the options or their defaults say, and doubles for each rerun
+  (test/run_ups.sh).
+- A bad line is reported with its number, and before a last line that's cut short.
 - The result doesn't depend on `--jobs` or on timing, if the filter always gives the same answers.
   That includes a filter that fails or hangs on a rerun which turns out not to be needed, and one
   whose helpers end just after it does (test/helpers.sh).

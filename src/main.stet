@@ -11,6 +11,7 @@ import system
 import tasks
 import ./filter { Filter, FilterFailed }
 import ./pipeline { Pipeline, WorkerCount }
+import ./recording { position_limit }
 import ./report { Report }
 import ./seams { Rules, Tolerance }
 import ./source { ReadSize, Source }
@@ -18,19 +19,20 @@ import ./stretches { Length, Lengths, PositiveLength }
 
 // Filters a long recording in overlapping stretches. Lengths are in samples.
 data Options {
-  recording: cli.File?,  // lines of "POSITION VALUE" (default: standard input)
-  result: cli.File,  // where to save the filtered samples
-  jobs: WorkerCount?,  // how many filters run at once (default: one for each CPU)
+  recording: cli.File?,               // lines of "POSITION VALUE" (default: standard input)
+  result: cli.File,                   // where to save the filtered samples
+  jobs: WorkerCount?,                 // how many filters run at once (default: one for each CPU)
   stretch: PositiveLength = 500_000,  // how much of the result each filter supplies
-  run_up: PositiveLength = 10_000,  // the first run-up to try, which doubles for each rerun
-  max_run_up: PositiveLength = 640_000,  // the longest run-up to try
+  // the first run-up to try, which doubles for each rerun (default: 10000, or --max-run-up if less)
+  run_up: PositiveLength?,
+  max_run_up: PositiveLength?,  // the longest run-up to try (default: 640000, or --run-up if more)
   overlap: PositiveLength = 1000,  // how much is compared after each seam
   tolerance: Tolerance = 0,  // how far apart the two sides of a seam may be
   look_ahead: Length = 0,  // how much more to feed a filter that uses later samples
   timeout: Timeout?,  // the time limit for each run of the filter (default: none)
   filter: cli.Setting,  // reads an integer on each line, and prints one for each
   arguments: cli.Rest,  // the filter's arguments
-} where run_up <= max_run_up, "--run-up is above --max-run-up"
+} where (run_up else 1) <= (max_run_up else position_limit), "--run-up is above --max-run-up"
 
 Options is cli.Cli {
   recording as "-i --in RECORDING"
@@ -45,6 +47,19 @@ type Timeout = Duration where it > 0s, "has to be above 0"
 const exit_unsettled: u8 = 1
 const exit_trouble: u8 = 2
 const exit_filter_failed: u8 = 3
+
+const default_run_up = 10_000
+const default_max_run_up = 640_000
+
+// Returns the first run-up and the longest. A default gives way to an option that was given.
+fn Options.run_ups(self) -> (PositiveLength, PositiveLength) {
+  claim result.0 <= result.1
+  claim if @run_up is some(given) { result.0 == given }
+  claim if @max_run_up is some(given) { result.1 == given }
+
+  longest = @max_run_up else max(default_max_run_up, @run_up else default_run_up)
+  (@run_up else min(default_run_up, longest), longest)
+}
 
 // Fails if saving the result would destroy the recording or the list. The standard streams go by
 // their paths, since `io.open_stdin` doesn't find a file that's partly read or open for writing.
@@ -61,9 +76,15 @@ fn check_replaceable(result: Path, recording: Path?) {
 }
 
 fn run(options: Options, read_size: ReadSize) -> Report {
+  // No stretch is cut with a longer run-up than the user allows.
+  claim before Source.new(_, _, cut_by) {
+    if options.max_run_up is some(given) { cut_by.max_run_up == given }
+  }
+
+  (first_run_up, max_run_up) = options.run_ups()
   lengths = Lengths {
     stretch: options.stretch,
-    max_run_up: options.max_run_up,
+    max_run_up,
     overlap: options.overlap,
     look_ahead: options.look_ahead,
   }
@@ -74,7 +95,7 @@ fn run(options: Options, read_size: ReadSize) -> Report {
     timeout: options.timeout else forever,
   }
 
-  rules = Rules { first_run_up: options.run_up, tolerance: options.tolerance }
+  rules = Rules { first_run_up, tolerance: options.tolerance }
   check_replaceable(options.result.path(), options.recording?.path())
   input = io.reader_or_stdin(options.recording?.path())
   source = Source.new(input, read_size, lengths)

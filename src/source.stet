@@ -80,7 +80,7 @@ pub spec fn Source.is_new(self) -> Bool {
 }
 
 pub fn Source.new(take input: io.Reader, read_size: ReadSize, lengths: Lengths) -> Source {
-  claim result.is_new()
+  claim result.is_new() and result.cutter.lengths == lengths
   claim every contents: List<u8> {
     if (old input).position() == 0 { result.matches(contents) }
   }
