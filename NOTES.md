@@ -22,7 +22,7 @@
 2. A seam is accepted only when both sides agree within my tolerance. Every other seam is flagged.
 3. No stretch ever reaches across a gap in my recording, and every real gap is listed.
 4. A seam is flagged only after the longest run-up that I allow has been tried.
-5. I get the same result however many filters run at once, and whichever finishes first.
+5. I get the same result however many jobs I ask for, and whichever filter finishes first.
 6. A run that fails or is stopped leaves no partial result, and no filter still running.
 7. A value is never taken from a line of my recording that has no line feed, wherever a read happens
    to end.
@@ -37,6 +37,9 @@
 - The seam after an unsettled one is judged like any other, against the run that was written.
 - With several jobs, a rerun may start before it's known to be needed. If it fails or times out, the
   run only fails once it turns out to be needed. If it isn't needed, it's stopped.
+- How many filters the limit on open files has room for is worked out once, at the start, and isn't
+  reported. It leaves out the files that are open by then, and two for each CPU. One filter is always
+  tried. Without /proc, `--jobs` is taken as it is.
 - A filter isn't retried after it fails. It also fails if a process that it started is still running
   5 seconds after it ends, or if it prints over 256 bytes for each sample. Its standard error is
   passed on.

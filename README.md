@@ -48,7 +48,7 @@ the result. The overlap is the start of the next stretch, and is where the two a
 | `--overlap` | 1000 | Samples compared at each seam |
 | `--tolerance` | 0 | The largest difference allowed in any of them |
 | `--look-ahead` | 0 | Extra samples for a filter that uses later ones, such as a centered window |
-| `--jobs` | one for each CPU | Filters that run at once |
+| `--jobs` | one for each CPU | The most filters that run at once |
 | `--timeout` | none | The time limit for each process, such as `5m` |
 
 If you give just one of `--run-up` and `--max-run-up`, the other's default gives way to it where they
@@ -59,6 +59,9 @@ Each rerun costs a whole stretch, so pass the summary's longest run-up as `--run
 Agreement is only seen in the overlap, so make that longer than a cycle of your slowest signal, and
 than any flat spell. The tolerance limits the jump at each seam, and not the distance from an uncut
 run. Those jumps can add up, so keep `--stretch` longer than your filter takes to settle.
+
+Each running filter takes five open files. If the hard limit on those (`ulimit -Hn`) has no room for
+`--jobs` filters, fewer run at once, with the same result. A limit of 1024 has room for about 200.
 
 Memory grows with `--jobs` and the lengths, and not with the recording. On four cores, three months
 at 100 Hz went through `cat` in 48 s and 142 MB (slow/months.sh).
@@ -108,7 +111,8 @@ gives if it succeeds. That it does succeed is only tested.
 - A bad line is reported with its number, and before a last line that's cut short.
 - The result doesn't depend on `--jobs` or on timing, if the filter always gives the same answers.
   That includes a filter that fails or hangs on a rerun which turns out not to be needed, and one
-  whose helpers end just after it does (test/helpers.sh).
+  whose helpers end just after it does (test/helpers.sh). Nor does it depend on how many
+  filters the limit on open files has room for (test/open_files.sh).
 - The result never replaces the file that the recording is read from, or that the list is printed to
   (test/replacing.sh).
 - A failure, a signal or a power loss leaves no partial result, and no filter running.

@@ -10,6 +10,7 @@ import sockets
 import system
 import tasks
 import ./filter { Filter, FilterFailed }
+import ./open_files
 import ./pipeline { Pipeline, WorkerCount }
 import ./recording { position_limit }
 import ./report { Report }
@@ -21,7 +22,7 @@ import ./stretches { Length, Lengths, PositiveLength }
 data Options {
   recording: cli.File?,               // lines of "POSITION VALUE" (default: standard input)
   result: cli.File,                   // where to save the filtered samples
-  jobs: WorkerCount?,                 // how many filters run at once (default: one for each CPU)
+  jobs: WorkerCount?,                 // the most filters run at once (default: one for each CPU)
   stretch: PositiveLength = 500_000,  // how much of the result each filter supplies
   // the first run-up to try, which doubles for each rerun (default: 10000, or --max-run-up if less)
   run_up: PositiveLength?,
@@ -99,7 +100,8 @@ fn run(options: Options, read_size: ReadSize) -> Report {
   check_replaceable(options.result.path(), options.recording?.path())
   input = io.reader_or_stdin(options.recording?.path())
   source = Source.new(input, read_size, lengths)
-  var pipeline = Pipeline.new(source, rules, options.jobs else cores.count())
+  workers = open_files.jobs_that_fit(options.jobs else cores.count())
+  var pipeline = Pipeline.new(source, rules, workers)
 
   // The list is printed inside the save, so that no result appears whose list was lost.
   var report = Report.new()
