@@ -1,22 +1,5 @@
 # Notes
 
-## Open questions about the spec
-- **What does a recording look like?** The spec gives no format. Here it's text, with a position
-  and an integer on each line. Positions number the samples, so any skipped number is a gap.
-  Timestamps and miniSEED have to be converted first.
-- **What does a filter look like?** Here it's any program that reads one integer on each line, and
-  prints one for each.
-- **Does "one continuous result" fill the gaps?** Here it doesn't, since no input sample is there.
-- **What is written at a seam that never settled?** Here it's the result of the longest run-up,
-  unblended, and the seam is listed.
-- **Is agreeing at a seam enough?** The spec says so, but both sides can agree before the filter has
-  settled. A quiet overlap can hide a difference that shows later, and with short stretches,
-  differences within the tolerance add up. Requiring two run-ups in a row to agree as well would
-  catch more of that, but would take at least twice as long.
-- **Should the unsettled output at the start and after a gap be listed?** Here only the gap is. The
-  filter starts afresh there, which can look like an earthquake. A list of those spans would need a
-  rule for their length.
-
 ## Rules that must always hold
 1. Every sample that I recorded has exactly one filtered sample, at the same position.
 2. A seam is accepted only when both sides agree within my tolerance. Every other seam is flagged.
@@ -29,6 +12,12 @@
 8. No run-up is longer than a `--max-run-up` that I gave.
 
 ## Other rules that a user would notice
+- A recording and a filter have just the text forms that README.md gives. Timestamps and miniSEED
+  have to be converted first.
+- Gaps aren't filled. Only the gap is listed, and not the filter's fresh start after it or at the
+  start of the recording.
+- Agreeing within the tolerance all through the overlap is enough to accept a seam.
+- An unsettled seam isn't blended. What's written is the result of the longest run-up.
 - Values have 64 bits, and positions at most 18 digits. Either may be negative.
 - A recording may have blank lines, lines that are `#` comments, tabs and CR LF. A line may have up
   to 256 KiB, counting its line feed. A longer one is refused as too long, even if it never gets one.
