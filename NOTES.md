@@ -10,12 +10,21 @@
 7. A value is never taken from a line of my recording that has no line feed, wherever a read happens
    to end.
 8. No run-up is longer than a `--max-run-up` that I gave.
+9. A filter is fed only the samples of one part and their mirror images, each in its right place,
+   wherever a read happens to end.
+10. With `--mirror`, a start is accepted only when the run that's written agrees with its check run
+    within my tolerance. Every other start is flagged.
+11. A mirrored sample has no output.
 
 ## Other rules that a user would notice
 - A recording and a filter have just the text forms that README.md gives. Timestamps and miniSEED
   have to be converted first.
-- Gaps aren't filled. Only the gap is listed, and not the filter's fresh start after it or at the
-  start of the recording.
+- Gaps aren't filled. Without `--mirror`, only the gap is listed, and not the filter's fresh start
+  after it or at the start of the recording.
+- With `--mirror`, the summary always counts starts, even if the recording is empty.
+- A start's try and then its check run take turns in one of the `--jobs`. Each has its own `--timeout`.
+  The next try only begins once they've disagreed.
+- A failed filter's message gives the positions of recorded samples only, and counts the mirrored ones.
 - Agreeing within the tolerance all through the overlap is enough to accept a seam.
 - An unsettled seam isn't blended. What's written is the result of the longest run-up.
 - Values have 64 bits, and positions at most 18 digits. Either may be negative.
