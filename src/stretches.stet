@@ -12,6 +12,17 @@ pub data Span { start: Position, end: Position } where start <= end
 pub fn Span.size(self) -> Int { @end - @start }
 pub spec fn Span.has(self, position: Int) -> Bool { @start <= position < @end }
 
+// What one filter process is fed: `before` mirrored samples, the `recorded` ones, and then `after`
+// mirrored ones.
+pub data Feed { before: Length = 0, recorded: Span, after: Length = 0 }
+
+// Mirrored samples are numbered on from the recorded ones, so these may not be Positions.
+pub fn Feed.start(self) -> Int { @recorded.start - @before }
+pub fn Feed.end(self) -> Int { @recorded.end + @after }
+
+pub fn Feed.size(self) -> Int { @end() - @start() }
+pub fn Feed.mirrored_count(self) -> Int { @before + @after }
+
 pub data Lengths {
   stretch: PositiveLength,
   max_run_up: PositiveLength,
