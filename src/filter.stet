@@ -2,7 +2,7 @@
 import cores
 import exec
 import system
-import ./stretches { Span }
+import ./stretches { Feed }
 
 pub data Filter { program: Setting, arguments: List<Text>, timeout: Duration }
 
@@ -16,7 +16,7 @@ pub type Fault =
   | not_an_integer(line_number: Int)
   | wrong_count(printed: Int)
 
-pub data FilterFailed { feed: Span, fault: Fault }
+pub data FilterFailed { feed: Feed, fault: Fault }
 
 FilterFailed is Shown {
   fn text(self) -> LogLine {
@@ -31,7 +31,9 @@ FilterFailed is Shown {
       :wrong_count(printed) => "it was fed {@feed.size()} and printed {printed}"
     }
 
-    "the filter failed on samples {@feed.start} to {@feed.end - 1}: {reason}"
+    (recorded, count) = (@feed.recorded, @feed.mirrored_count())
+    mirrored: LogLine = if count > 0 { " and {count} mirrored" } else { "" }
+    "the filter failed on samples {recorded.start} to {recorded.end - 1}{mirrored}: {reason}"
   }
 }
 
@@ -41,8 +43,8 @@ const max_bytes_per_sample = 256
 // A filter's helpers often end just after it does. One that takes longer has been left running.
 const helper_grace = 5s
 
-// Pipes `values`, the samples at `feed`, through a new process, and returns what it made of them.
-pub fn Filter.run(self, feed: Span, values: [Int]) -> List<Int> {
+// Pipes `values`, the samples for `feed`, through a new process, and returns what it made of them.
+pub fn Filter.run(self, feed: Feed, values: [Int]) -> List<Int> {
   claim if succeeds { result.size == values.size }
 
   // The process is fed these values in order, and the result is what it printed, line by line.

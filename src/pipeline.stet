@@ -196,7 +196,7 @@ fn Pipeline.start_jobs(edit self) {
 
   while @jobs_out < @workers {
     if @stitcher.start_job() is some(job) {
-      batch = Batch { job, values: @source.values(job.feed()) }
+      batch = Batch { job, values: @source.samples_for(job.feed(), job.stretch.reach) }
       if not queue.put(waiting, batch) { fail NoAnswer {} }
       @jobs_out += 1
       continue

@@ -42,11 +42,11 @@ pub fn judge(left: [Int], stretch: Stretch, attempts: [Attempt], rules: Rules) -
     :accept(chosen) => chosen < attempts.size
       and agree(left, attempts[chosen].outputs, rules.tolerance)
       and every attempt in attempts[..chosen] { not agree(left, attempt.outputs, rules.tolerance) }
-    :try_run_up(run_up) => run_up <= stretch.longest_run_up()
+    :try_run_up(run_up) => run_up <= stretch.longest_run_up
       and if attempts.last() is some(last) { run_up > last.run_up }
     :flag(difference) => difference > rules.tolerance
       and attempts.last() is some(last)
-      and last.run_up >= stretch.longest_run_up()
+      and last.run_up >= stretch.longest_run_up
   }
 
   claim (result is :accept(_))
@@ -56,7 +56,7 @@ pub fn judge(left: [Int], stretch: Stretch, attempts: [Attempt], rules: Rules) -
     if largest_difference(left, attempt.outputs) <= rules.tolerance { return :accept(index) }
   }
 
-  longest = stretch.longest_run_up()
+  longest = stretch.longest_run_up
   last = attempts.last() else return :try_run_up(min(rules.first_run_up, longest))
   if last.run_up >= longest { return :flag(largest_difference(left, last.outputs)) }
   :try_run_up(min(max(2 * last.run_up, 1), longest))

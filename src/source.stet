@@ -4,10 +4,11 @@ part proofs/source
 
 import cores
 import io
+import ./mirror
 import ./recording {
   BadLine, Block, Excerpt, Parsed, are_ascending, has_line_for, has_sample, position_limit,
 }
-import ./stretches { Cutter, Lengths, Span, Stretch }
+import ./stretches { Cutter, Feed, Lengths, Span, Stretch }
 
 pub type Count = Size where it > 0
 
@@ -214,8 +215,17 @@ fn Source.read_excerpt(edit self) -> Excerpt? {
   excerpt
 }
 
+// Returns the samples for `feed`, which belongs to a stretch that has this `reach`.
+pub fn Source.samples_for(self, feed: Feed, reach: Span) -> List<Int> {
+  proved require @holds(reach)
+
+  if feed.mirrored_count() == 0 { return @values(feed.recorded) }
+  originals = mirror.originals(reach, feed)
+  mirror.extend(originals, @values(originals), feed)
+}
+
 // Returns the samples at `span`.
-pub fn Source.values(self, span: Span) -> List<Int> {
+fn Source.values(self, span: Span) -> List<Int> {
   proved require @holds(span)
   claim result.size == span.size()
   claim every i, value in result { @has_read(span.start + i, value) }

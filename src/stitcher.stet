@@ -3,13 +3,13 @@
 import ./filter { FilterFailed }
 import ./recording { Block, Position }
 import ./seams { Attempt, Rules, Verdict, agree }
-import ./stretches { Length, Span, Stretch }
+import ./stretches { Feed, Length, Stretch }
 
 // A guess is a rerun that's started before the other side of its seam is final, so it may not be
 // needed after all.
 pub data Job { stretch: Stretch, run_up: Length, is_guess: Bool }
 
-pub fn Job.feed(self) -> Span { @stretch.feed(@run_up) }
+pub fn Job.feed(self) -> Feed { @stretch.feed(@run_up) }
 
 // A job, and all that the filter printed for it: an output for each position that it was fed.
 pub data Run { job: Job, outputs: List<Int> }
@@ -37,7 +37,7 @@ type Slot {
   activity: Activity = :idle,
 }
   claim every attempt in @attempts { attempt.outputs.size == @stretch.kept().size() }
-  claim every attempt in @attempts { attempt.run_up <= @stretch.longest_run_up() }
+  claim every attempt in @attempts { attempt.run_up <= @stretch.longest_run_up }
 
 // Returns the index of the attempt that agrees, or else of the latest, if there's any.
 fn Slot.best(self) -> Size? {
@@ -117,7 +117,7 @@ fn Stitcher.find_job(self) -> (Size, Length)? {
 
 // `outputs` is all that the filter printed.
 pub fn Stitcher.finish_job(edit self, job: Job, outputs: [Int]) {
-  require job.run_up <= job.stretch.longest_run_up()
+  require job.run_up <= job.stretch.longest_run_up
   require outputs.size == job.feed().size()
   claim @runs == old @runs + [Run { job, outputs }]
   claim @stretches() == (old self).stretches()
@@ -217,7 +217,7 @@ pub fn Stitcher.next_piece(edit self) -> Piece? {
       :accepted(_) => (old @left).values.size > 0
         and (old @left).start == piece.block.start
         and agree((old @left).values, piece.block.values + @left.values, @rules.tolerance)
-      :unsettled(run_up, _) => run_up == stretch.longest_run_up()
+      :unsettled(run_up, _) => run_up == stretch.longest_run_up
         and not agree((old @left).values, piece.block.values + @left.values, @rules.tolerance)
     }
   }

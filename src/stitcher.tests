@@ -1,4 +1,4 @@
-import ./stretches { Cutter, Lengths }
+import ./stretches { Cutter, Lengths, Span }
 
 // Returns a stitcher with `count` stretches of `size` samples. A run-up may be from 1 to `size`.
 fn with_stretches(count: Int, size: Int, overlap: Int = 1) -> Stitcher {

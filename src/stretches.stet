@@ -28,9 +28,21 @@ pub data Lengths {
   max_run_up: PositiveLength,
   overlap: PositiveLength,
   look_ahead: Length,
+  // Run-ups and look-aheads go on in mirrored samples, where a gap would cut them short.
+  mirror: Bool = false,
 }
 
-// A stretch supplies the results for `own`. Its filter is fed more than that, where there's no gap:
+// How far before a stretch its samples may come from. A mirrored look-ahead turns back.
+fn Lengths.reach_back(self) -> Length {
+  if @mirror { max(@max_run_up, @look_ahead) } else { @max_run_up }
+}
+
+// How many of a segment's first samples it takes to mirror the longest run-up.
+fn Lengths.needed_to_mirror(self) -> Int {
+  if @mirror { @max_run_up + 1 } else { 0 }
+}
+
+// A stretch supplies the results for `own`. Its filter is fed more than that:
 //
 //     | run-up | own | overlap | look-ahead |
 //
@@ -39,25 +51,28 @@ pub data Lengths {
 pub type Stretch {
   pub readonly own: Span,
   pub readonly overlap: Span,
-  // All that the filter is fed with the longest run-up.
+  // The recorded samples that the filter may be fed, as they are or mirrored.
   pub readonly reach: Span,
+  pub readonly longest_run_up: Length,
+  pub readonly look_ahead: Length,
 }
   claim @reach.start <= @own.start < @own.end == @overlap.start and @overlap.end <= @reach.end
 
 // A stretch has a seam with the one before it, unless it begins the recording or follows a gap.
-pub fn Stretch.has_seam(self) -> Bool { @longest_run_up() > 0 }
-pub fn Stretch.longest_run_up(self) -> Int { @own.start - @reach.start }
+pub fn Stretch.has_seam(self) -> Bool { @reach.start < @own.start }
 
 // Returns the positions whose results are kept: the stretch's own, and then its overlap.
 pub fn Stretch.kept(self) -> Span { Span { start: @own.start, end: @overlap.end } }
 
-// Returns the positions that the filter is fed.
-pub fn Stretch.feed(self, run_up: Length) -> Span {
-  require run_up <= @longest_run_up()
-  claim result.start == @own.start - run_up
-  claim @reach.start <= result.start and result.end == @reach.end
+// Returns what the filter is fed. Whatever lies beyond the reach is mirrored.
+pub fn Stretch.feed(self, run_up: Length) -> Feed {
+  require run_up <= @longest_run_up
+  claim result.start() == @own.start - run_up and result.end() == @overlap.end + @look_ahead
+  claim @reach.start <= result.recorded.start and result.recorded.end <= @reach.end
 
-  Span { start: @own.start - run_up, end: @reach.end }
+  (from, to) = (@own.start - run_up, @overlap.end + @look_ahead)
+  recorded = Span { start: max(from, @reach.start), end: min(to, @reach.end) }
+  Feed { before: recorded.start - from, recorded, after: to - recorded.end }
 }
 
 // Returns the stretch that begins at `start`. A segment is a part of the recording with no gap.
@@ -67,7 +82,7 @@ fn cut(segment: Span, start: Position, lengths: Lengths) -> Stretch {
   claim segment.start <= result.reach.start and result.reach.end <= segment.end
 
   // The run-up and the overlap are shorter than was asked only where the segment ends.
-  claim result.longest_run_up() == lengths.max_run_up or result.reach.start == segment.start
+  claim result.longest_run_up == lengths.max_run_up or result.reach.start == segment.start
   claim result.overlap.size() == lengths.overlap or result.overlap.end == segment.end
 
   // Each seam inside a segment has something to compare.
@@ -76,12 +91,19 @@ fn cut(segment: Span, start: Position, lengths: Lengths) -> Stretch {
 
   end = min(start + lengths.stretch, segment.end)
   overlap_end = min(end + lengths.overlap, segment.end)
+  wanted_end = max(overlap_end + lengths.look_ahead, segment.start + lengths.needed_to_mirror())
   reach = Span {
-    start: max(start - lengths.max_run_up, segment.start),
-    end: min(overlap_end + lengths.look_ahead, segment.end),
+    start: max(start - lengths.reach_back(), segment.start),
+    end: min(wanted_end, segment.end),
   }
 
-  Stretch { own: Span { start, end }, overlap: Span { start: end, end: overlap_end }, reach }
+  Stretch {
+    own: Span { start, end },
+    overlap: Span { start: end, end: overlap_end },
+    reach,
+    longest_run_up: if lengths.mirror { lengths.max_run_up } else { start - reach.start },
+    look_ahead: if lengths.mirror { lengths.look_ahead } else { reach.end - overlap_end },
+  }
 }
 
 // Cuts stretches while the recording is still being read. They don't depend on how much of it
@@ -112,14 +134,19 @@ pub type Cutter {
   // Each part has the length that was asked for, unless a gap or the recording's edge cuts it
   // short.
   claim every stretch in @stretches {
-    @has_length(stretch.longest_run_up(), @lengths.max_run_up, stretch.reach.start - 1)
+    @has_length(stretch.longest_run_up, @lengths.max_run_up, stretch.reach.start - 1)
       and @has_length(stretch.own.size(), @lengths.stretch, stretch.own.end)
       and @has_length(stretch.overlap.size(), @lengths.overlap, stretch.overlap.end)
-      and @has_length(
-        stretch.reach.end - stretch.overlap.end,
-        @lengths.look_ahead,
-        stretch.reach.end,
-      )
+      and @has_length(stretch.look_ahead, @lengths.look_ahead, stretch.reach.end)
+  }
+  // With mirroring, no run-up or look-ahead is cut short. Without it, they're all recorded samples.
+  claim every stretch in @stretches {
+    if @lengths.mirror {
+      stretch.longest_run_up == @lengths.max_run_up and stretch.look_ahead == @lengths.look_ahead
+    } else {
+      stretch.reach.start == stretch.own.start - stretch.longest_run_up
+        and stretch.reach.end == stretch.overlap.end + stretch.look_ahead
+    }
   }
   // The samples that have been cut are each in one stretch. The stretches are in order, and none
   // reaches back further than an earlier one.
@@ -236,6 +263,7 @@ pub fn Cutter.next(edit self) -> Stretch? {
   may_grow = @segments.size == 1 and not @has_ended
   wanted = @lengths.stretch + @lengths.overlap + @lengths.look_ahead
   if may_grow and segment.end - start < wanted { return none }
+  if may_grow and segment.size() < @lengths.needed_to_mirror() { return none }
 
   stretch = cut(segment, start, @lengths)
   @stretches = proof_only(@stretches + [stretch])

@@ -2,6 +2,16 @@ const lengths = Lengths { stretch: 10, max_run_up: 15, overlap: 3, look_ahead: 2
 
 fn span(start: Position, end: Position) -> Span { Span { start, end } }
 
+fn stretch_of(
+  own: Span,
+  overlap: Span,
+  reach: Span,
+  run_up: Length,
+  look_ahead: Length,
+) -> Stretch {
+  Stretch { own, overlap, reach, longest_run_up: run_up, look_ahead }
+}
+
 // Cuts whatever it can after each span, as the program does.
 fn cut_all(spans: [Span], take cutter: Cutter) -> List<Stretch> {
   var found = List<Stretch>()
@@ -17,11 +27,36 @@ fn cut_all(spans: [Span], take cutter: Cutter) -> List<Stretch> {
 
 test "run-ups, overlaps and look-aheads stop at a gap" {
   expect cut_all([span(0, 22), span(23, 24)], Cutter.new(lengths)) == [
-    Stretch { own: span(0, 10), overlap: span(10, 13), reach: span(0, 15) },
-    Stretch { own: span(10, 20), overlap: span(20, 22), reach: span(0, 22) },
-    Stretch { own: span(20, 22), overlap: span(22, 22), reach: span(5, 22) },
-    Stretch { own: span(23, 24), overlap: span(24, 24), reach: span(23, 24) },
+    stretch_of(span(0, 10), overlap: span(10, 13), reach: span(0, 15), run_up: 0, look_ahead: 2),
+    stretch_of(span(10, 20), overlap: span(20, 22), reach: span(0, 22), run_up: 10, look_ahead: 0),
+    stretch_of(span(20, 22), overlap: span(22, 22), reach: span(5, 22), run_up: 15, look_ahead: 0),
+    stretch_of(span(23, 24), overlap: span(24, 24), reach: span(23, 24), run_up: 0, look_ahead: 0),
   ]
+}
+
+test "with mirroring, run-ups and look-aheads go on past a gap, but overlaps don't" {
+  found = cut_all([span(0, 22), span(23, 24)], Cutter.new(Lengths { ..lengths, mirror: true }))
+  expect found.map(stretch => stretch.kept())
+    == [span(0, 13), span(10, 22), span(20, 22), span(23, 24)]
+  expect found.map(stretch => stretch.feed(stretch.longest_run_up)) == [
+    Feed { before: 15, recorded: span(0, 15) },
+    Feed { before: 5, recorded: span(0, 22), after: 2 },
+    Feed { recorded: span(5, 22), after: 2 },
+    Feed { before: 15, recorded: span(23, 24), after: 2 },
+  ]
+}
+
+test "a stretch waits for the samples that its longest run-up mirrors" {
+  var cutter = Cutter.new(Lengths { ..lengths, mirror: true })
+  cutter.add(span(0, 15))
+  expect cutter.next() is none
+  cutter.add(span(15, 16))
+  expect cutter.next()?.reach == span(0, 16)
+}
+
+test "a stretch reaches back for the samples that its look-ahead mirrors" {
+  cutter = Cutter.new(Lengths { ..lengths, look_ahead: 25, mirror: true })
+  expect cut_all([span(0, 41)], cutter).last()?.reach == span(15, 41)
 }
 
 test "a stretch is cut as soon as all that it's fed has been read" {
@@ -41,7 +76,7 @@ test "the longest lengths work at the farthest positions" {
 
 type Small = Int where 1 <= it <= 40
 
-test "the stretches don't depend on how the recording arrives" (sizes: List<Small>) {
+test "the stretches don't depend on how the recording arrives" (sizes: List<Small>, mirror: Bool) {
   var segments = List<Span>(), samples = List<Span>(), start = 0
   for size in sizes {
     segments.push(span(start, start + size))
@@ -49,5 +84,6 @@ test "the stretches don't depend on how the recording arrives" (sizes: List<Smal
     start += size + 1
   }
 
-  expect cut_all(samples, Cutter.new(lengths)) == cut_all(segments, Cutter.new(lengths))
+  cutter = Cutter.new(Lengths { ..lengths, mirror })
+  expect cut_all(samples, cutter) == cut_all(segments, cutter)
 }
