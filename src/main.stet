@@ -30,10 +30,17 @@ data Options {
   overlap: PositiveLength = 1000,  // how much is compared after each seam
   tolerance: Tolerance = 0,  // how far apart the two sides of a seam may be
   look_ahead: Length = 0,  // how much more to feed a filter that uses later samples
+  mirror: Bool,  // let the filter settle on mirrored samples after each gap, and judge each start
   timeout: Timeout?,  // the time limit for each run of the filter (default: none)
   filter: cli.Setting,  // reads an integer on each line, and prints one for each
   arguments: cli.Rest,  // the filter's arguments
-} where (run_up else 1) <= (max_run_up else position_limit), "--run-up is above --max-run-up"
+}
+  where (run_up else 1) <= (max_run_up else position_limit), "--run-up is above --max-run-up",
+    not mirror or (run_up else 1) <= mirror_limit,
+    "with --mirror, --run-up can't be above 10000000",
+    not mirror or (max_run_up else 1) <= mirror_limit,
+    "with --mirror, --max-run-up can't be above 10000000",
+    not mirror or look_ahead <= mirror_limit, "with --mirror, --look-ahead can't be above 10000000"
 
 Options is cli.Cli {
   recording as "-i --in RECORDING"
@@ -51,6 +58,9 @@ const exit_filter_failed: u8 = 3
 
 const default_run_up = 10_000
 const default_max_run_up = 640_000
+
+// The longest run-up or look-ahead with --mirror, where no end of the recording cuts them short.
+const mirror_limit = 10_000_000
 
 // Returns the first run-up and the longest. A default gives way to an option that was given.
 fn Options.run_ups(self) -> (PositiveLength, PositiveLength) {
@@ -88,6 +98,7 @@ fn run(options: Options, read_size: ReadSize) -> Report {
     max_run_up,
     overlap: options.overlap,
     look_ahead: options.look_ahead,
+    mirror: options.mirror,
   }
 
   filter = Filter {

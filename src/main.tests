@@ -36,14 +36,13 @@ fn with_tool(scene: fn()) {
   )
 }
 
+fn main_reading(read_size: ReadSize) -> u8 {
+  run_and_report(cli.read<Options>("seamless") catch e { return cli.report(e) }, read_size)
+}
+
 // Like `with_tool`, but the command reads its recording a little at a time.
 fn with_small_reads(read_size: ReadSize, scene: fn()) {
-  scenarios.run(
-    () => run_and_report(cli.read<Options>("seamless") catch e { return cli.report(e) }, read_size),
-    autostart: false,
-    other_programs: moving_sum,
-    scene,
-  )
+  scenarios.run(() => main_reading(read_size), autostart: false, other_programs: moving_sum, scene)
 }
 
 fn expect_as_in_model(case: Case, jobs: Int) {
@@ -135,6 +134,23 @@ test "they match the model when seams, gaps and reruns straddle reads" (
   with_small_reads(ReadSize { excerpts, bytes_per_excerpt }, () => expect_as_in_model(case, jobs))
 }
 
+test "with --mirror, every sample that's fed is the model's, wherever a read ends" (
+  drawn: Case,
+  jobs: model.Small,
+  excerpts: FewExcerpts,
+  bytes_per_excerpt: FewBytes,
+) with scenarios {
+  var case = copy drawn
+  case.mirror = true
+  needed = case.expected().feeds
+  scenarios.run(
+    () => main_reading(ReadSize { excerpts, bytes_per_excerpt }),
+    autostart: false,
+    other_programs: _ => picky_sum(needed, :exit_with_error),
+    () => expect_as_in_model(case, jobs),
+  )
+}
+
 test "a bad line in a later read has its own number, and leaves no partial result" with scenarios {
   read_size = ReadSize { excerpts: each(1, 2), bytes_per_excerpt: each(6, 8, 12) }
   (line, problem) = each(
@@ -174,6 +190,16 @@ test "options that make no sense are refused" with scenarios {
   with_tool(() => {
     expect run_command("-i in -o out {option} sum 1").exit_code == 2
     expect read_file("out") is none
+  })
+}
+
+test "a length above 10000000 is refused with --mirror, and only with it" with scenarios {
+  option = each("--run-up", "--max-run-up", "--look-ahead")
+  with_tool(() => {
+    refused = run_command("-i in -o out --mirror {option} 10000001 sum 1")
+    expect refused.exit_code == 2 and refused.stdout == "" and read_file("out") is none
+    expect refused.stderr.contains("with --mirror, {option} can't be above 10000000")
+    expect run_command("-i in -o out {option} 10000001 sum 1").exit_code == 0
   })
 }
 

@@ -17,6 +17,7 @@ pub type Case {
   tolerance: Tiny,
   width: Small,
   ahead: Tiny,
+  pub mirror: Bool,
 }
 
 // `feeds` has the input of each run of the filter.
@@ -31,10 +32,16 @@ pub fn sums(values: [Int], width: Int, ahead: Int) -> List<Int> {
 
 fn Case.max_run_up(self) -> Int { @run_up + 5 * (@extra_run_up - 1) }
 
+// With mirroring, it matters whether the look-ahead is longer than the longest run-up.
+fn Case.look_ahead_length(self) -> Int {
+  if @mirror { [0, 1, 12][@look_ahead] } else { @look_ahead }
+}
+
 pub fn Case.arguments(self) -> Text {
-  lengths = "--stretch {@stretch} --overlap {@overlap} --look-ahead {@look_ahead}"
+  lengths = "--stretch {@stretch} --overlap {@overlap} --look-ahead {@look_ahead_length()}"
   run_ups = "--run-up {@run_up} --max-run-up {@max_run_up()}"
-  "{lengths} {run_ups} --tolerance {@tolerance} sum {@width * @width} {@ahead}"
+  flag = if @mirror { "--mirror " } else { "" }
+  "{flag}{lengths} {run_ups} --tolerance {@tolerance} sum {@width * @width} {@ahead}"
 }
 
 // Returns the first position and the values of each part that has no gap.
@@ -76,26 +83,22 @@ pub fn Case.expected(self) -> Expected {
 fn Case.filter_segment(self, first: Int, values: [Int], edit expected: Expected) {
   var previous = Map<Int, Int>()
   for start in 0..values.size by @stretch {
-    var run_up: Int = @run_up
+    longest = if @mirror { @max_run_up() } else { min(start, @max_run_up()) }
+    var run_up: Int = min(@run_up, longest)
     loop {
-      from = max(start - run_up, 0)
-      feed = values[from..min(start + @stretch + @overlap + @look_ahead, values.size)]
-      expected.feeds.push(feed)
-      outputs = @outputs(from, feed)
+      outputs = @run(values, start - run_up, start + @stretch + @overlap, edit expected)
       var worst = 0
       for at in start..min(start + @overlap, values.size) {
         if start > 0 { worst = max(worst, (outputs[at] - previous[at]).abs()) }
       }
 
-      if worst > @tolerance and run_up < min(start, @max_run_up()) {
-        run_up = min(2 * run_up, @max_run_up())
+      if worst > @tolerance and run_up < longest {
+        run_up = min(2 * run_up, longest)
         continue
       }
 
       if worst > @tolerance {
-        expected.list.add(
-          "unsettled {first + start} difference {worst} run-up {min(run_up, start)}\n"
-        )
+        expected.list.add("unsettled {first + start} difference {worst} run-up {run_up}\n")
       }
 
       for at in start..min(start + @stretch, values.size) {
@@ -108,8 +111,26 @@ fn Case.filter_segment(self, first: Int, values: [Int], edit expected: Expected)
   }
 }
 
-// Filters values whose indexes begin at `from`, and returns the outputs by those indexes.
-fn Case.outputs(self, from: Int, feed: [Int]) -> Map<Int, Int> {
+// Returns the sample at `index`, which is reflected in one end or the other until it's inside.
+fn mirrored(values: [Int], index: Int) -> Int {
+  last = values.size - 1
+  if last == 0 { return values[0] }
+  if index < 0 { return mirrored(values, -index) }
+  if index > last { mirrored(values, last - (index - last)) } else { values[index] }
+}
+
+// Filters the indexes `from..to` and the look-ahead, and returns the outputs by their indexes.
+fn Case.run(self, values: [Int], from: Int, to: Int, edit expected: Expected) -> Map<Int, Int> {
+  var feed = List<Int>()
+  for index in from..min(to, values.size) + @look_ahead_length() {
+    if @mirror {
+      feed.push(mirrored(values, index))
+    } else if index < values.size {
+      feed.push(values[index])
+    }
+  }
+
+  expected.feeds.push(feed)
   var outputs = Map<Int, Int>()
   for offset, sum in sums(feed, @width * @width, @ahead) { outputs[from + offset] = sum }
 
