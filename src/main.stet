@@ -128,8 +128,9 @@ fn run_and_report(options: Options, read_size: ReadSize = ReadSize {}) -> u8 {
     return io.report(exit_code, "seamless: {e}")
   }
 
-  exit_code: u8 = if report.unsettled_seams > 0 { exit_unsettled } else { 0 }
-  io.report(exit_code, "seamless: {system.unquoted_line(report.summary())}")
+  exit_code: u8 = if report.unsettled_count() > 0 { exit_unsettled } else { 0 }
+  summary = report.summary(with_starts: options.mirror)
+  io.report(exit_code, "seamless: {system.unquoted_line(summary)}")
 }
 
 fn main() -> u8 {

@@ -90,6 +90,34 @@ test "a seam that never settles is listed, and its samples are still written" wi
   })
 }
 
+test "with --mirror, each start is judged, and is counted apart from the seams" with scenarios {
+  with_tool(() => {
+    expect run_command("-i in -o out --mirror --stretch 3 --run-up 1 sum 3") == CommandResult {
+      stdout: "gap 7 8\n",
+      stderr: "seamless: 8 samples, 1 gap, 1 seam accepted (longest run-up 2), 0 unsettled; "
+        + "2 starts accepted (longest run-up 4), 0 unsettled\n",
+    }
+
+    mirrored_sums = "1 6\n2 5\n3 6\n4 9\n5 12\n6 15\n9 40\n10 50\n"
+    expect read_file("out") == mirrored_sums
+
+    expect run_command("-i in -o short --mirror --max-run-up 3 sum 3") == CommandResult {
+      exit_code: 1,
+      stdout: "unsettled-start 1 difference 3 run-up 3\ngap 7 8\n"
+        + "unsettled-start 9 difference 10 run-up 3\n",
+      stderr: "seamless: 8 samples, 1 gap, 0 seams accepted, 0 unsettled; "
+        + "0 starts accepted, 2 unsettled\n",
+    }
+
+    expect read_file("short") == mirrored_sums
+
+    expect run_command("-o out --mirror sum 3", input: "") == CommandResult {
+      stderr: "seamless: 0 samples, 0 gaps, 0 seams accepted, 0 unsettled; "
+        + "0 starts accepted, 0 unsettled\n",
+    }
+  })
+}
+
 test "the result and the list match a plain model, for any number of jobs" (
   case: Case,
   jobs: model.Small,

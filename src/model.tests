@@ -87,9 +87,13 @@ fn Case.filter_segment(self, first: Int, values: [Int], edit expected: Expected)
     var run_up: Int = min(@run_up, longest)
     loop {
       outputs = @run(values, start - run_up, start + @stretch + @overlap, edit expected)
+      if start == 0 and @mirror {
+        previous = @run(values, -(run_up / 2), @overlap, edit expected)
+      }
+
       var worst = 0
       for at in start..min(start + @overlap, values.size) {
-        if start > 0 { worst = max(worst, (outputs[at] - previous[at]).abs()) }
+        if start > 0 or @mirror { worst = max(worst, (outputs[at] - previous[at]).abs()) }
       }
 
       if worst > @tolerance and run_up < longest {
@@ -98,7 +102,8 @@ fn Case.filter_segment(self, first: Int, values: [Int], edit expected: Expected)
       }
 
       if worst > @tolerance {
-        expected.list.add("unsettled {first + start} difference {worst} run-up {run_up}\n")
+        word = if start == 0 { "unsettled-start" } else { "unsettled" }
+        expected.list.add("{word} {first + start} difference {worst} run-up {run_up}\n")
       }
 
       for at in start..min(start + @stretch, values.size) {

@@ -9,7 +9,7 @@ import ./recording { Block, position_limit }
 import ./report { Report }
 import ./seams { Rules }
 import ./source { Source }
-import ./stitcher { Job, Piece, Stitcher }
+import ./stitcher { Job, Piece, Run, Stitcher }
 
 pub type WorkerCount = Int where 1 <= it <= 65_536
 
@@ -18,10 +18,10 @@ const stretches_per_worker = 4
 
 const samples_per_part = 1 << 14
 
-// A job with the samples to feed the filter.
-data Batch { job: Job, values: List<Int> }
+// A job with the samples to feed the filter, and those for its check run if it has one.
+data Batch { job: Job, values: List<Int>, check_values: List<Int> = [] }
 
-type Outcome = printed(Job, outputs: List<Int>) | guess_failed(Job, FilterFailed) | not_needed
+type Outcome = printed(Run) | guess_failed(Job, FilterFailed) | not_needed
 
 shared port Waiting = Queue<Batch> { handle }
 shared port Finished = Queue<Outcome> { handle }
@@ -80,8 +80,8 @@ pub fn Pipeline.new(take source: Source, rules: Rules, workers: WorkerCount) -> 
   Pipeline { source, stitcher: Stitcher.new(rules), workers }
 }
 
-// Passes the result to `save`, and prints the list of gaps and unsettled seams as it finds them.
-// The first failure of a run that's needed stops every filter.
+// Passes the result to `save`, and prints the list of gaps and of unsettled seams and starts as it
+// finds them. The first failure of a run that's needed stops every filter.
 pub fn Pipeline.run(edit self, filter: Filter, save: fn([u8]) fails io.Error) -> Report {
   claim if succeeds { @is_complete() and result == @report }
 
@@ -96,21 +96,30 @@ pub fn Pipeline.run(edit self, filter: Filter, save: fn([u8]) fails io.Error) ->
 }
 
 fn work(filter: Filter) {
-  while queue.pop(waiting) is :ok(Batch { job, values }) {
-    outcome = if job.is_guess {
-      run_guess(filter, job, values)
+  while queue.pop(waiting) is :ok(batch) {
+    outcome = if batch.job.is_guess {
+      run_guess(filter, batch)
     } else {
-      Outcome.printed(job, filter.run(job.feed(), values))
+      Outcome.printed(run_batch(filter, batch))
     }
 
     if not queue.put(finished, outcome) { fail NoAnswer {} }
   }
 }
 
+// A check run follows its try, so that a worker never has two processes at once.
+fn run_batch(filter: Filter, batch: Batch) -> Run {
+  job = batch.job
+  var run = Run { job, outputs: filter.run(job.feed(), batch.values), check_outputs: [] }
+  if job.check_feed() is some(feed) { run.check_outputs = filter.run(feed, batch.check_values) }
+  run
+}
+
 // Stops the filter if the stretch's piece is given out without this run.
-fn run_guess(filter: Filter, job: Job, values: [Int]) -> Outcome {
-  outputs = tasks.cancel_when(
-    () => filter.run(job.feed(), values),
+fn run_guess(filter: Filter, batch: Batch) -> Outcome {
+  job = batch.job
+  run = tasks.cancel_when(
+    () => run_batch(filter, batch),
     () => {
       _ = advanced.wait_until(forever, () => Progress.has_passed(job))
     },
@@ -120,7 +129,7 @@ fn run_guess(filter: Filter, job: Job, values: [Int]) -> Outcome {
     return :guess_failed(job, failure)
   }
 
-  :printed(job, outputs)
+  :printed(run)
 }
 
 fn Pipeline.coordinate(edit self, save: fn([u8]) fails io.Error) {
@@ -138,7 +147,7 @@ fn Pipeline.coordinate(edit self, save: fn([u8]) fails io.Error) {
       :ok(outcome) = queue.pop(finished) else fail NoAnswer {}
       @jobs_out -= 1
       match outcome {
-        :printed(job, outputs) => @stitcher.finish_job(job, outputs)
+        :printed(run) => @stitcher.finish_job(run.job, run.outputs, run.check_outputs)
         :guess_failed(job, failure) => @stitcher.fail_guess(job, failure)
         :not_needed => {}
       }
@@ -176,10 +185,19 @@ fn Pipeline.next_piece(edit self) -> (Piece, Text)? {
   // It's flagged only after the longest run-up that the user and the recording allow.
   claim if result is some((piece, _)) {
     spec start = piece.block.start
-    (piece.seam is :no_seam) == not @was_recorded(start - 1)
+    (piece.seam is :accepted(_) | :unsettled(_, _)) == @was_recorded(start - 1)
       and if piece.seam is :unsettled(run_up, _) {
-        run_up == @source.cutter.lengths.max_run_up or not @was_recorded(start - run_up - 1)
+        run_up == @source.cutter.lengths.max_run_up
+          or (not @source.cutter.lengths.mirror and not @was_recorded(start - run_up - 1))
       }
+  }
+
+  // With mirroring, every start is accepted, or flagged after the longest run-up.
+  claim if result is some((piece, _)) {
+    spec lengths = @source.cutter.lengths
+    (piece.seam is :accepted_start(_) | :unsettled_start(_, _))
+        == (lengths.mirror and not @was_recorded(piece.block.start - 1))
+      and if piece.seam is :unsettled_start(run_up, _) { run_up == lengths.max_run_up }
   }
 
   piece = try @stitcher.next_piece()
@@ -196,8 +214,7 @@ fn Pipeline.start_jobs(edit self) {
 
   while @jobs_out < @workers {
     if @stitcher.start_job() is some(job) {
-      batch = Batch { job, values: @source.samples_for(job.feed(), job.stretch.reach) }
-      if not queue.put(waiting, batch) { fail NoAnswer {} }
+      if not queue.put(waiting, @batch_for(job)) { fail NoAnswer {} }
       @jobs_out += 1
       continue
     }
@@ -207,6 +224,15 @@ fn Pipeline.start_jobs(edit self) {
     @stitcher.add(stretch)
     @source.forget_before(@stitcher.earliest_needed() else panic("a stretch was just added"))
   }
+}
+
+fn Pipeline.batch_for(self, job: Job) -> Batch {
+  proved require @stitcher.stretches().has(job.stretch)
+
+  reach = job.stretch.reach
+  var batch = Batch { job, values: @source.samples_for(job.feed(), reach) }
+  if job.check_feed() is some(feed) { batch.check_values = @source.samples_for(feed, reach) }
+  batch
 }
 
 // Returns the block's lines, in parts that several cores have worked on.

@@ -1,17 +1,32 @@
-// The list of gaps and unsettled seams, and the summary of a run.
+// The list of gaps and of unsettled seams and starts, and the summary of a run.
 import ./stitcher { Piece }
+
+// Counts either the seams or the starts.
+type Tally { accepted: Int = 0, longest_accepted_run_up: Int = 0, unsettled: Int = 0 }
+
+fn Tally.accept(edit self, run_up: Int) {
+  @accepted += 1
+  @longest_accepted_run_up = max(@longest_accepted_run_up, run_up)
+}
+
+fn Tally.summary(self, singular: Str, plural: Str) -> Text {
+  var accepted = "{@accepted.with_noun(singular, plural)} accepted"
+  if @accepted > 0 { accepted.add(" (longest run-up {@longest_accepted_run_up})") }
+  "{accepted}, {@unsettled} unsettled"
+}
 
 pub type Report {
   // The position just past the latest piece.
   pub readonly end: Int? = none,
   samples: Int = 0,
   gaps: Int = 0,
-  accepted_seams: Int = 0,
-  pub readonly unsettled_seams: Int = 0,
-  longest_accepted_run_up: Int = 0,
+  seams: Tally = Tally {},
+  starts: Tally = Tally {},
 }
 
 pub fn Report.new() -> Report { Report {} }
+
+pub fn Report.unsettled_count(self) -> Int { @seams.unsettled + @starts.unsettled }
 
 // The list's line for the positions from `first` to `last`, if there are any.
 pub spec fn gap_line(first: Int, last: Int) -> [u8] {
@@ -19,17 +34,25 @@ pub spec fn gap_line(first: Int, last: Int) -> [u8] {
 }
 
 pub spec fn seam_line(piece: Piece) -> [u8] {
-  :unsettled(run_up, difference) = piece.seam else return []
-  "unsettled {piece.block.start} difference {difference} run-up {run_up}\n".bytes
+  start = piece.block.start
+  match piece.seam {
+    :no_seam | :accepted(_) | :accepted_start(_) => []
+    :unsettled(run_up, difference) =>
+      "unsettled {start} difference {difference} run-up {run_up}\n".bytes
+    :unsettled_start(run_up, difference) =>
+      "unsettled-start {start} difference {difference} run-up {run_up}\n".bytes
+  }
 }
 
 // Counts the next piece, and returns the list's lines about how it joins the one before it.
 pub fn Report.note(edit self, piece: Piece) -> Text {
-  // Whatever positions the result skips are listed, and so is an unsettled seam. Nothing else is.
+  // Whatever positions the result skips are listed, and so is an unsettled seam or start. Nothing
+  // else is.
   claim result.bytes
     == gap_line(old @end else piece.block.start, piece.block.start - 1) + seam_line(piece)
   claim @end == piece.block.start + piece.block.values.size
-  claim @unsettled_seams == old @unsettled_seams + Int(piece.seam is :unsettled(_, _))
+  claim @seams.unsettled == old @seams.unsettled + Int(piece.seam is :unsettled(_, _))
+  claim @starts.unsettled == old @starts.unsettled + Int(piece.seam is :unsettled_start(_, _))
 
   start = piece.block.start
   var lines = ""
@@ -40,13 +63,15 @@ pub fn Report.note(edit self, piece: Piece) -> Text {
 
   match piece.seam {
     :no_seam => {}
-    :accepted(run_up) => {
-      @accepted_seams += 1
-      @longest_accepted_run_up = max(@longest_accepted_run_up, run_up)
-    }
+    :accepted(run_up) => @seams.accept(run_up)
     :unsettled(run_up, difference) => {
-      @unsettled_seams += 1
+      @seams.unsettled += 1
       lines.add("unsettled {start} difference {difference} run-up {run_up}\n")
+    }
+    :accepted_start(run_up) => @starts.accept(run_up)
+    :unsettled_start(run_up, difference) => {
+      @starts.unsettled += 1
+      lines.add("unsettled-start {start} difference {difference} run-up {run_up}\n")
     }
   }
 
@@ -55,9 +80,9 @@ pub fn Report.note(edit self, piece: Piece) -> Text {
   lines
 }
 
-pub fn Report.summary(self) -> Text {
-  var accepted = "{@accepted_seams.with_noun("seam", "seams")} accepted"
-  if @accepted_seams > 0 { accepted.add(" (longest run-up {@longest_accepted_run_up})") }
+pub fn Report.summary(self, with_starts: Bool) -> Text {
   samples = @samples.with_noun("sample", "samples")
-  "{samples}, {@gaps.with_noun("gap", "gaps")}, {accepted}, {@unsettled_seams} unsettled"
+  var summary = "{samples}, {@gaps.with_noun("gap", "gaps")}, {@seams.summary("seam", "seams")}"
+  if with_starts { summary.add("; {@starts.summary("start", "starts")}") }
+  summary
 }

@@ -6,13 +6,15 @@ import ./seams { Attempt, Rules, Verdict, agree }
 import ./stretches { Feed, Length, Stretch }
 
 // A guess is a rerun that's started before the other side of its seam is final, so it may not be
-// needed after all.
+// needed after all. A start has no other side, so all of its runs are needed.
 pub data Job { stretch: Stretch, run_up: Length, is_guess: Bool }
 
 pub fn Job.feed(self) -> Feed { @stretch.feed(@run_up) }
+pub fn Job.check_feed(self) -> Feed? { @stretch.check_feed(@run_up) }
 
 // A job, and all that the filter printed for it: an output for each position that it was fed.
-pub data Run { job: Job, outputs: List<Int> }
+// `check_outputs` is the same for its check run, and is empty if it has none.
+pub data Run { job: Job, outputs: List<Int>, check_outputs: List<Int> }
 
 // Each of `values`, which are for the positions from `start` on, is this run's output for the
 // sample at the same position.
@@ -21,8 +23,19 @@ pub spec fn Run.gave(self, start: Int, values: [Int]) -> Bool {
   every i, value in values { @outputs.get(start + i - first_fed) == value }
 }
 
-// How a piece joins the one before it.
-pub type Seam = no_seam | accepted(run_up: Length) | unsettled(run_up: Length, difference: i128)
+// `values` are the check run's outputs for just the samples that it's compared over.
+pub spec fn Run.check_gave(self, values: [Int]) -> Bool {
+  values.size == @job.stretch.check_size
+    and every i, value in values { @check_outputs.get(@job.run_up / 2 + i) == value }
+}
+
+// How a piece joins the one before it, or else how its start was judged, if that was mirrored.
+pub type Seam =
+  | no_seam
+  | accepted(run_up: Length)
+  | unsettled(run_up: Length, difference: i128)
+  | accepted_start(run_up: Length)
+  | unsettled_start(run_up: Length, difference: i128)
 
 // A stretch's part of the result.
 pub data Piece { block: Block, seam: Seam }
@@ -37,6 +50,7 @@ type Slot {
   activity: Activity = :idle,
 }
   claim every attempt in @attempts { attempt.outputs.size == @stretch.kept().size() }
+  claim every attempt in @attempts { attempt.check.size == @stretch.check_size }
   claim every attempt in @attempts { attempt.run_up <= @stretch.longest_run_up }
 
 // Returns the index of the attempt that agrees, or else of the latest, if there's any.
@@ -64,6 +78,7 @@ pub type Stitcher {
         run.job.stretch == slot.stretch
           and run.job.run_up == attempt.run_up
           and run.gave(slot.stretch.own.start, attempt.outputs)
+          and run.check_gave(attempt.check)
       }
     }
   }
@@ -103,7 +118,8 @@ pub fn Stitcher.start_job(edit self) -> Job? {
   (index, run_up) = try @find_job()
   edit slot = @slots[index]
   slot.activity = :running
-  Job { stretch: slot.stretch, run_up, is_guess: index > 0 and not slot.attempts.is_empty() }
+  is_guess = index > 0 and slot.stretch.has_seam() and not slot.attempts.is_empty()
+  Job { stretch: slot.stretch, run_up, is_guess }
 }
 
 // This is asked several times for each job, so its work mustn't depend on the lengths.
@@ -115,20 +131,23 @@ fn Stitcher.find_job(self) -> (Size, Length)? {
   none
 }
 
-// `outputs` is all that the filter printed.
-pub fn Stitcher.finish_job(edit self, job: Job, outputs: [Int]) {
+// `outputs` is all that the filter printed, and `check_outputs` all that any check run did.
+pub fn Stitcher.finish_job(edit self, job: Job, outputs: [Int], check_outputs: [Int]) {
   require job.run_up <= job.stretch.longest_run_up
   require outputs.size == job.feed().size()
-  claim @runs == old @runs + [Run { job, outputs }]
+  require check_outputs.size == (job.check_feed()?.size() else 0)
+  claim @runs == old @runs + [Run { job, outputs, check_outputs }]
   claim @stretches() == (old self).stretches()
 
-  @runs = proof_only(@runs + [Run { job, outputs }])
+  @runs = proof_only(@runs + [Run { job, outputs, check_outputs }])
 
   // The stretch is gone if an earlier attempt turned out to agree while this one was running.
   index = @slots.find_where(each => each.stretch == job.stretch) else return
   edit slot = @slots[index]
   kept = outputs[job.run_up..job.run_up + job.stretch.kept().size()]
-  slot.attempts.push(Attempt { run_up: job.run_up, outputs: kept })
+  check_run_up = job.check_feed()?.before else 0
+  check = check_outputs[check_run_up..check_run_up + job.stretch.check_size]
+  slot.attempts.push(Attempt { run_up: job.run_up, outputs: kept, check })
   slot.activity = :idle
   @judge_from(index)
 }
@@ -192,6 +211,7 @@ pub fn Stitcher.next_piece(edit self) -> Piece? {
         and match piece.seam {
           :no_seam => true
           :accepted(run_up) | :unsettled(run_up, _) => run_up == run.job.run_up
+          :accepted_start(run_up) | :unsettled_start(run_up, _) => run_up == run.job.run_up
         }
     }
   }
@@ -207,7 +227,9 @@ pub fn Stitcher.next_piece(edit self) -> Piece? {
   }
 
   claim if result is some(piece) {
-    (piece.seam is :no_seam) == not (old @slots)[0].stretch.has_seam()
+    spec stretch = (old @slots)[0].stretch
+    (piece.seam is :accepted(_) | :unsettled(_, _)) == stretch.has_seam()
+      and (piece.seam is :accepted_start(_) | :unsettled_start(_, _)) == stretch.has_check()
   }
 
   claim if result is some(piece) {
@@ -219,6 +241,8 @@ pub fn Stitcher.next_piece(edit self) -> Piece? {
         and agree((old @left).values, piece.block.values + @left.values, @rules.tolerance)
       :unsettled(run_up, _) => run_up == stretch.longest_run_up
         and not agree((old @left).values, piece.block.values + @left.values, @rules.tolerance)
+      :accepted_start(_) => stretch.has_check()
+      :unsettled_start(run_up, _) => run_up == stretch.longest_run_up
     }
   }
 
@@ -234,19 +258,20 @@ pub fn Stitcher.next_piece(edit self) -> Piece? {
     panic("a stretch doesn't follow the one before it")
   }
 
+  last = slot.attempts.size - 1
   (chosen, seam): (Size, Seam) = match seams.judge(@left.values, stretch, slot.attempts, @rules) {
     :try_run_up(_) => return none
+    :accept(index) if stretch.has_check() => (index, :accepted_start(slot.attempts[index].run_up))
     :accept(index) => (index, :accepted(slot.attempts[index].run_up))
-    :flag(difference) => {
-      last = slot.attempts.size - 1
-      (last, :unsettled(slot.attempts[last].run_up, difference))
-    }
+    :flag(difference) if stretch.has_check() =>
+      (last, :unsettled_start(slot.attempts[last].run_up, difference))
+    :flag(difference) => (last, :unsettled(slot.attempts[last].run_up, difference))
   }
 
   var values = @slots.remove(0).attempts[chosen].outputs
   @left = Block { start: stretch.own.end, values: values.split_off(stretch.own.size()) }
   Piece {
     block: Block { start: stretch.own.start, values },
-    seam: if stretch.has_seam() { seam } else { :no_seam },
+    seam: if stretch.has_seam() or stretch.has_check() { seam } else { :no_seam },
   }
 }

@@ -18,7 +18,7 @@ fn Stitcher.expect_job(edit self, start: Int, run_up: Int) -> Job {
 
 // Finishes a job as a filter would that prints only `value`.
 fn Stitcher.answer(edit self, job: Job, value: Int) {
-  @finish_job(job, List.filled(job.feed().size(), value))
+  @finish_job(job, List.filled(job.feed().size(), value), [])
 }
 
 fn Stitcher.pieces(edit self) -> List<(Int, Seam)> {

@@ -55,22 +55,41 @@ pub type Stretch {
   pub readonly reach: Span,
   pub readonly longest_run_up: Length,
   pub readonly look_ahead: Length,
+  // How many of its first samples are compared with a check run. Only a mirrored start has any.
+  pub readonly check_size: Length = 0,
 }
+  claim @own.start + @check_size <= @overlap.end and not (@has_seam() and @has_check())
   claim @reach.start <= @own.start < @own.end == @overlap.start and @overlap.end <= @reach.end
 
 // A stretch has a seam with the one before it, unless it begins the recording or follows a gap.
 pub fn Stretch.has_seam(self) -> Bool { @reach.start < @own.start }
+pub fn Stretch.has_check(self) -> Bool { @check_size > 0 }
 
 // Returns the positions whose results are kept: the stretch's own, and then its overlap.
 pub fn Stretch.kept(self) -> Span { Span { start: @own.start, end: @overlap.end } }
 
-// Returns what the filter is fed. Whatever lies beyond the reach is mirrored.
+// Returns what the filter is fed.
 pub fn Stretch.feed(self, run_up: Length) -> Feed {
   require run_up <= @longest_run_up
   claim result.start() == @own.start - run_up and result.end() == @overlap.end + @look_ahead
   claim @reach.start <= result.recorded.start and result.recorded.end <= @reach.end
 
-  (from, to) = (@own.start - run_up, @overlap.end + @look_ahead)
+  @feed_between(@own.start - run_up, @overlap.end + @look_ahead)
+}
+
+// Returns what's fed to the check run for a try with this run-up.
+pub fn Stretch.check_feed(self, run_up: Length) -> Feed? {
+  claim (result is not none) == @has_check()
+  claim if result is some(feed) {
+    feed.start() == @own.start - run_up / 2 and feed.end() == @own.start + @check_size + @look_ahead
+  }
+
+  if not @has_check() { return none }
+  @feed_between(@own.start - run_up / 2, @own.start + @check_size + @look_ahead)
+}
+
+// Whatever lies beyond the reach is mirrored.
+fn Stretch.feed_between(self, from: Int, to: Int) -> Feed {
   recorded = Span { start: max(from, @reach.start), end: min(to, @reach.end) }
   Feed { before: recorded.start - from, recorded, after: to - recorded.end }
 }
@@ -97,12 +116,14 @@ fn cut(segment: Span, start: Position, lengths: Lengths) -> Stretch {
     end: min(wanted_end, segment.end),
   }
 
+  has_check = lengths.mirror and start == segment.start
   Stretch {
     own: Span { start, end },
     overlap: Span { start: end, end: overlap_end },
     reach,
     longest_run_up: if lengths.mirror { lengths.max_run_up } else { start - reach.start },
     look_ahead: if lengths.mirror { lengths.look_ahead } else { reach.end - overlap_end },
+    check_size: if has_check { min(lengths.overlap, segment.size()) } else { 0 },
   }
 }
 
@@ -147,6 +168,13 @@ pub type Cutter {
       stretch.reach.start == stretch.own.start - stretch.longest_run_up
         and stretch.reach.end == stretch.overlap.end + stretch.look_ahead
     }
+  }
+  // With mirroring, each segment's start is checked, over an overlap or else all of the segment.
+  claim every stretch in @stretches {
+    stretch.has_check() == (@lengths.mirror and not stretch.has_seam())
+      and if stretch.has_check() {
+        @has_length(stretch.check_size, @lengths.overlap, stretch.own.start + stretch.check_size)
+      }
   }
   // The samples that have been cut are each in one stretch. The stretches are in order, and none
   // reaches back further than an earlier one.
