@@ -205,6 +205,23 @@ test "--jobs filters run at once, and no more" with scenarios {
   })
 }
 
+test "starts run in parallel, and their check runs count toward --jobs" with scenarios {
+  (jobs, seconds) = each((1, 120), (2, 60), (3, 40), (6, 20))
+  scenarios.run(main, autostart: false, other_programs: slow_copy, () => {
+    started = Clock.monotonic()
+    command = "-o out -j {jobs} --mirror --run-up 2 --timeout 15s slow"
+    ran = run_command(command, input: "0 0\n2 0\n4 0\n6 0\n8 0\n10 0\n")
+    expect ran.exit_code == 0 and (Clock.monotonic() - started).seconds() == seconds
+  })
+}
+
+fn slow_copy(_program: Str) -> u8 {
+  values = fed_values() catch _ { return 1 }
+  _ = tasks.sleep(10s)
+  for value in values { Console.print("{value}") }
+  0
+}
+
 test "options that make no sense are refused" with scenarios {
   option = each(
     "--jobs 0",
@@ -426,6 +443,32 @@ test "a rerun that hangs isn't waited for if it wasn't needed" with scenarios {
     write_file("in", twelve_samples)
     expect start_command(command).wait_for_exit(5s) == 0
     expect read_file("out") == twelve_samples
+  })
+}
+
+// Like `moving_sum`, but fails or hangs if it's fed just `count` samples of 7.
+fn balking_sum(count: Int, hangs: Bool) -> u8 {
+  values = fed_values() catch _ { return 1 }
+  if values != List.filled(count, 7) { return print_sums(values) }
+  if hangs { _ = tasks.sleep(forever) }
+  9
+}
+
+test "both runs of each try of a start are needed, up to the one that's written" with scenarios {
+  // The tries have run-ups of 3, 6 and 11, and their check runs 1, 3 and 5.
+  (run_up, hangs) = (each(1, 3, 5, 6, 11), each(false, true))
+  command = "-o out -j {each(1, 4)} --mirror --run-up 3 --max-run-up 11 --timeout 5s"
+  reason = if hangs { "it timed out" } else { "it exited with code 9" }
+  scenarios.run(main, autostart: false, other_programs: _ => balking_sum(run_up + 1, hangs), () => {
+    write_file("out", "earlier")
+    ran = run_command("{command} sum 6", input: "1 1\n3 7\n")
+    expect ran.exit_code == 3 and read_file("out") == "earlier"
+    expect ran.stderr
+      == "seamless: the filter failed on samples 3 to 3 and {run_up} mirrored: {reason}\n"
+
+    // This one settles at the second try.
+    shorter = run_command("{command} sum 4", input: "1 1\n3 7\n")
+    expect shorter.exit_code == if run_up is 5 | 11 { 0 } else { 3 }
   })
 }
 
