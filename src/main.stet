@@ -87,9 +87,10 @@ fn check_replaceable(result: Path, recording: Path?) {
 }
 
 fn run(options: Options, read_size: ReadSize) -> Report {
-  // No stretch is cut with a longer run-up than the user allows.
+  // No stretch is cut with a longer run-up than the user allows, or mirrored unless they ask.
   claim before Source.new(_, _, cut_by) {
-    if options.max_run_up is some(given) { cut_by.max_run_up == given }
+    cut_by.mirror == options.mirror
+      and if options.max_run_up is some(given) { cut_by.max_run_up == given }
   }
 
   (first_run_up, max_run_up) = options.run_ups()

@@ -5,11 +5,13 @@ import io
 import queue { Queue, Request, Response }
 import tasks
 import ./filter { Filter, FilterFailed }
+import ./mirror
 import ./recording { Block, position_limit }
 import ./report { Report }
 import ./seams { Rules }
 import ./source { Source }
 import ./stitcher { Job, Piece, Run, Stitcher }
+import ./stretches { Span }
 
 pub type WorkerCount = Int where 1 <= it <= 65_536
 
@@ -227,9 +229,35 @@ fn Pipeline.start_jobs(edit self) {
 }
 
 fn Pipeline.batch_for(self, job: Job) -> Batch {
+  require job.run_up <= job.stretch.longest_run_up
   proved require @stitcher.stretches().has(job.stretch)
+  claim result.job == job and result.values.size == job.feed().size()
+  claim result.check_values.size == (job.check_feed()?.size() else 0)
+
+  // Both runs are fed only the samples of the stretch's part and their mirror images, each in its
+  // place. That holds wherever the part turns out to end, if that hasn't been read yet.
+  claim every part: Span {
+    spec start = job.stretch.own.start
+    if @source.cutter.may_be_part(part) and part.has(start) {
+      @source.shows(part, start - job.run_up, result.values)
+        and @source.shows(part, start - job.run_up / 2, result.check_values)
+    }
+  }
 
   reach = job.stretch.reach
+  prove every part: Span {
+    if @source.cutter.may_be_part(part) and part.has(job.stretch.own.start) {
+      part.start <= reach.start and reach.end <= part.end
+    }
+  }
+
+  prove every part: Span {
+    if @source.cutter.may_be_part(part) and part.has(job.stretch.own.start) {
+      mirror.is_enough(reach, part, job.feed())
+        and if job.check_feed() is some(feed) { mirror.is_enough(reach, part, feed) }
+    }
+  }
+
   var batch = Batch { job, values: @source.samples_for(job.feed(), reach) }
   if job.check_feed() is some(feed) { batch.check_values = @source.samples_for(feed, reach) }
   batch

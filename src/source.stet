@@ -76,6 +76,11 @@ pub spec fn Source.holds(self, span: Span) -> Bool {
     and every position in span.start..span.end { @cutter.was_recorded(position) }
 }
 
+// `values` are the samples of `part` and their mirror images, at the positions from `start` on.
+pub spec fn Source.shows(self, part: Span, start: Int, values: [Int]) -> Bool {
+  every i, value in values { @has_read(mirror.original(part, start + i), value) }
+}
+
 pub spec fn Source.is_new(self) -> Bool {
   @cutter.stretches.is_empty() and @held_from == -position_limit
 }
@@ -218,9 +223,22 @@ fn Source.read_excerpt(edit self) -> Excerpt? {
 // Returns the samples for `feed`, which belongs to a stretch that has this `reach`.
 pub fn Source.samples_for(self, feed: Feed, reach: Span) -> List<Int> {
   proved require @holds(reach)
+  proved require reach.start <= feed.recorded.start and feed.recorded.end <= reach.end
+  claim result.size == feed.size()
+  claim every part: Span {
+    if mirror.is_enough(reach, part, feed) { @shows(part, feed.start(), result) }
+  }
 
   if feed.mirrored_count() == 0 { return @values(feed.recorded) }
   originals = mirror.originals(reach, feed)
+  prove every part: Span, position: Int {
+    if mirror.is_enough(reach, part, feed) and feed.start() <= position < feed.end() {
+      mirror.original(originals, position) == mirror.original(part, position)
+    }
+  } by {
+    mirror.enough_mirrors_alike(originals, part, feed, position)
+  }
+
   mirror.extend(originals, @values(originals), feed)
 }
 

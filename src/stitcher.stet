@@ -178,9 +178,7 @@ pub fn Stitcher.fail_guess(edit self, job: Job, take failure: FilterFailed) {
 // Returns the failure of a guess that has turned out to be needed.
 pub fn Stitcher.blocking_failure(self) -> FilterFailed? {
   claim if result is not none {
-    every attempt in @slots[0].attempts {
-      not agree(@left.values, attempt.outputs, @rules.tolerance)
-    }
+    every attempt in @slots[0].attempts { not attempt.is_settled(@left.values, @rules.tolerance) }
   }
 
   slot = try @slots.first()
@@ -243,6 +241,21 @@ pub fn Stitcher.next_piece(edit self) -> Piece? {
         and not agree((old @left).values, piece.block.values + @left.values, @rules.tolerance)
       :accepted_start(_) => stretch.has_check()
       :unsettled_start(run_up, _) => run_up == stretch.longest_run_up
+    }
+  }
+
+  // A start is accepted just when the run that's written agrees with its own check run.
+  claim if result is some(piece) and (old @slots)[0].stretch.has_check() {
+    spec written = piece.block.values + @left.values
+    any attempt in (old @slots)[0].attempts {
+      (piece.seam is :accepted_start(_)) == agree(attempt.check, written, @rules.tolerance)
+        and any run in @runs {
+          run.job.stretch == (old @slots)[0].stretch
+            and piece.seam is :accepted_start(run_up) | :unsettled_start(run_up, _)
+            and run.job.run_up == run_up
+            and run.gave(piece.block.start, written)
+            and run.check_gave(attempt.check)
+        }
     }
   }
 

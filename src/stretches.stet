@@ -169,6 +169,17 @@ pub type Cutter {
         and stretch.reach.end == stretch.overlap.end + stretch.look_ahead
     }
   }
+  // The reach has all that may be mirrored, unless it stops at a gap or the recording's edge.
+  claim every stretch in @stretches {
+    @has_length(
+      stretch.own.start - stretch.reach.start,
+      @lengths.reach_back(),
+      stretch.reach.start - 1,
+    )
+      and (@is_missing(stretch.reach.end)
+        or (stretch.reach.end >= stretch.overlap.end + stretch.look_ahead
+          and stretch.reach.size() >= @lengths.needed_to_mirror()))
+  }
   // With mirroring, each segment's start is checked, over an overlap or else all of the segment.
   claim every stretch in @stretches {
     stretch.has_check() == (@lengths.mirror and not stretch.has_seam())
@@ -225,6 +236,13 @@ pub spec fn Cutter.is_finished(self) -> Bool {
 // `beyond` is the position that a longer part would take next.
 pub spec fn Cutter.has_length(self, length: Int, asked: Int, beyond: Int) -> Bool {
   length == asked or (length < asked and @is_missing(beyond))
+}
+
+// Nothing that's been read rules out that `span` is all of the recording between two gaps or ends.
+pub spec fn Cutter.may_be_part(self, span: Span) -> Bool {
+  not @was_recorded(span.start - 1)
+    and not @was_recorded(span.end)
+    and every position in span.start..span.end { not @is_missing(position) }
 }
 
 spec fn Cutter.is_segment(self, span: Span) -> Bool {
