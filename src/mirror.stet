@@ -25,12 +25,6 @@ pub spec fn is_enough(span: Span, part: Span, feed: Feed) -> Bool {
       or (recorded.end == part.end and span.start <= max(part.end - 1 - feed.after, part.start)))
 }
 
-// So a part can be mirrored before its end has been read, and after its start has been forgotten.
-pub proof fn enough_mirrors_alike(span: Span, part: Span, feed: Feed, position: Int) {
-  require is_enough(span, part, feed), feed.start() <= position < feed.end()
-  claim original(span, position) == original(part, position)
-}
-
 // Works out `original` in one step, however far away the position is.
 fn reflect(part: Span, position: Int) -> Int {
   require part.size() > 0
@@ -57,8 +51,6 @@ proof fn mirroring_repeats(part: Span, position: Int, laps: Int, offset: Int) {
     mirroring_repeats(part, 2 * part.start - position, -laps - 1, period - offset)
   } else if position >= part.end {
     mirroring_repeats(part, 2 * (part.end - 1) - position, -laps, period - offset)
-  } else {
-    prove laps == 0 or laps == -1
   }
 }
 

@@ -245,11 +245,6 @@ fn Pipeline.batch_for(self, job: Job) -> Batch {
   }
 
   reach = job.stretch.reach
-  prove every part: Span {
-    if @source.cutter.may_be_part(part) and part.has(job.stretch.own.start) {
-      part.start <= reach.start and reach.end <= part.end
-    }
-  }
 
   prove every part: Span {
     if @source.cutter.may_be_part(part) and part.has(job.stretch.own.start) {

@@ -231,12 +231,12 @@ pub fn Source.samples_for(self, feed: Feed, reach: Span) -> List<Int> {
 
   if feed.mirrored_count() == 0 { return @values(feed.recorded) }
   originals = mirror.originals(reach, feed)
+
+  // A part can be mirrored before its end has been read, and after its start has been forgotten.
   prove every part: Span, position: Int {
     if mirror.is_enough(reach, part, feed) and feed.start() <= position < feed.end() {
       mirror.original(originals, position) == mirror.original(part, position)
     }
-  } by {
-    mirror.enough_mirrors_alike(originals, part, feed, position)
   }
 
   mirror.extend(originals, @values(originals), feed)
