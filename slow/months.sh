@@ -13,6 +13,9 @@ for prefix in range(1, 77762):
 }
 
 trap 'rm -f out list' EXIT
-recording | "$1" -o out cat > list
-echo 'gap 259210000 259219999' | diff - list
-recording | cmp - out
+for flag in '' --mirror; do
+  recording | "$1" -o out $flag cat > list
+  echo 'gap 259210000 259219999' | diff - list
+  recording | cmp - out
+  rm out
+done
