@@ -20,6 +20,15 @@ Put `--max-run-up 20000` before `awk`, and the filter can't settle. The list the
 
     unsettled 100000 difference 3 run-up 20000
 
+At the start and after the gap, the filter has no run-up, so its result jumps to about 50,000. Put
+`--mirror` before `awk`, and it settles on mirrored samples first. The result then stays within 1,200:
+
+    tmp/seamless -i tmp/recording -o tmp/filtered --stretch 100000 --tolerance 1 --mirror \
+        awk -f examples/highpass.awk
+
+    gap 450000 455999
+    seamless: 714,000 samples, 1 gap, 6 seams accepted (longest run-up 40000), 0 unsettled; 2 starts accepted (longest run-up 80000), 0 unsettled
+
 ## Using it
 
     seamless [OPTIONS] --out RESULT FILTER [ARGUMENT...]
@@ -31,9 +40,9 @@ Put `--max-run-up 20000` before `awk`, and the filter can't settle. The list the
 - **The filter** is any program that reads an integer on each line, and prints one for each. Its
   last line needs no line feed.
 - **The list** has `gap FIRST LAST` for missing positions, and `unsettled POSITION …` for a seam just
-  before that position.
-- **The exit code** is 0 if every seam was accepted, and 1 if the result has unsettled seams. It's 2
-  for a bad option, recording or file, and 3 if the filter failed. Those two leave no partial result.
+  before that position. With `--mirror`, it has `unsettled-start POSITION …` for a start there.
+- **The exit code** is 0 if nothing is unsettled, and 1 if the result has unsettled seams or starts. It's
+  2 for a bad option, recording or file, and 3 if the filter failed. Those two leave no partial result.
 
 Each filter process is fed the samples below, as far as there's no gap. Only the stretch goes into
 the result. The overlap is the start of the next stretch, and is where the two are compared.
@@ -48,6 +57,7 @@ the result. The overlap is the start of the next stretch, and is where the two a
 | `--overlap` | 1000 | Samples compared at each seam |
 | `--tolerance` | 0 | The largest difference allowed in any of them |
 | `--look-ahead` | 0 | Extra samples for a filter that uses later ones, such as a centered window |
+| `--mirror` | off | Go on in mirrored samples at each gap and end, and judge each start |
 | `--jobs` | one for each CPU | The most filters that run at once |
 | `--timeout` | none | The time limit for each process, such as `5m` |
 
@@ -66,6 +76,26 @@ Each running filter takes five open files. If the hard limit on those (`ulimit -
 Memory grows with `--jobs` and the lengths, and not with the recording. On four cores, three months
 at 100 Hz went through `cat` in 48 s and 142 MB (slow/months.sh).
 
+## Mirroring
+A *part* is all of the recording between two gaps or ends. `--mirror` continues each part both ways,
+by reflection in its first and last samples, so that no run-up or look-ahead is cut short:
+
+    … a b c b [a b c] b a b c …
+
+Gaps still aren't filled, and only recorded samples have a result.
+
+Each part's start tries the same run-ups as a seam does. A try is compared with a *check run*, which
+has half of its run-up, over the part's first `--overlap` samples. The first try that agrees within
+`--tolerance` is written. If none does, the longest is written, and the list has a line such as:
+
+    unsettled-start 456000 difference 3 run-up 40000
+
+**Mirrored samples are a guess.** An accepted start means that the filter has settled, and not that
+it gives what it would have given without the gap.
+
+A check run has to settle too, so a start may need twice the run-up that a seam does. With `--mirror`,
+none of `--run-up`, `--max-run-up` and `--look-ahead` can be above 10000000.
+
 ## What's proved
 These hold for any recording, any lengths, and any order in which runs finish. They say what a run
 gives if it succeeds. That it does succeed is only tested.
@@ -77,8 +107,12 @@ gives if it succeeds. That it does succeed is only tested.
   src/recording.stet).
 - **No stretch reaches across a gap,** with its run-up, overlap or look-ahead. The stretch, its
   overlap, its look-ahead and its longest run-up have the lengths that were asked for, unless a gap
-  or an end of the recording cuts them short (src/stretches.stet). So no stretch reaches back
-  further than a `--max-run-up` that you gave (src/main.stet).
+  or an end of the recording cuts them short (src/stretches.stet). So no run-up is longer
+  than a `--max-run-up` that you gave (src/main.stet). With `--mirror`, no run-up or look-ahead is
+  cut short.
+- **The samples for a run are those of one part and their mirror images,** each in its right place,
+  even if the part's end hasn't been read yet. So are those for a check run, which has half the
+  run-up (src/mirror.stet, src/source.stet, src/pipeline.stet). Without `--mirror`, none is mirrored.
 - **Every sample has one output, at the same position.** The pieces of the result have each recorded
   position once, in order, and no others (src/pipeline.stet). The proofs follow a value in four
   steps, and handing it from each to the next is only tested:
@@ -92,8 +126,12 @@ gives if it succeeds. That it does succeed is only tested.
   the two runs that supply the result agree within the tolerance all through their overlap. It's
   marked only if they don't, and the later one had the longest run-up that's allowed and that the
   recording has room for (src/seams.stet, src/stitcher.stet, src/pipeline.stet).
-- **Every gap and every unsettled seam has its line** for the list. A gap's line gives just the
-  positions that are missing, and there are no other lines (src/report.stet, src/pipeline.stet).
+- **With `--mirror`, every start is accepted or marked unsettled.** It's accepted only if the run that
+  supplies the result agrees with its own check run within the tolerance, over the first `--overlap`
+  samples or all of a shorter part. It's marked only if they don't. A start or a seam is then marked
+  only at the full `--max-run-up` (src/stretches.stet, src/stitcher.stet, src/pipeline.stet).
+- **Every gap and every unsettled seam or start has its line** for the list. A gap's line gives just
+  the positions that are missing, and there are no other lines (src/report.stet, src/pipeline.stet).
   Printing them is only tested.
 
 ## What's checked on every run
@@ -105,7 +143,10 @@ gives if it succeeds. That it does succeed is only tested.
 - Passing the other options on, handing samples to the workers and through the filter's pipes, saving the
   pieces, printing the list, and the exit code. The whole program is compared with a plain model on
   generated recordings, both in one read and in many (src/model.tests). Real filters are compared
-  with an uncut run (test/run.sh), also with reruns on a large recording (test/reruns.sh).
+  with an uncut run (test/run.sh), also with reruns on a large recording (test/reruns.sh), and
+  with `--mirror` (test/mirror.sh, test/mirror_large.sh).
+- The difference that's listed is the last try's largest. Starts run in parallel within `--jobs`, and
+  the run fails if a start's try or its check run does.
 - The run-up starts and ends where the options or their defaults say, and doubles for each rerun
   (test/run_ups.sh).
 - A bad line is reported with its number, and before a last line that's cut short.

@@ -1,7 +1,7 @@
 // seamless [OPTIONS] --out RESULT FILTER [ARGUMENT...]
 //
 // Runs FILTER on overlapping stretches of a recording, and joins what it prints into RESULT. The
-// recording's gaps and the seams that never settled are listed on standard output.
+// recording's gaps and the seams and starts that never settled are listed on standard output.
 import cli
 import cores
 import error
