@@ -1,5 +1,12 @@
 # Notes
 
+## Open question
+- **What should `--repeats` do with a line that steps back to a position which no earlier line has?**
+  That's one in a gap, or before the first sample, such as the 4 in `1 2 6 4` with `--repeats 3`. The
+  ticket's range makes it a repeat. But it's the only line for its position, so skipping it would lose
+  a recorded sample and list it as missing, against rules 1 and 3. So it's refused, as it is without
+  `--repeats`. If your files have such lines, should they be dropped, or put in their place?
+
 ## Rules that must always hold
 1. Every sample that I recorded has exactly one filtered sample, at the same position.
 2. A seam is accepted only when both sides agree within my tolerance. Every other seam is flagged.
@@ -15,6 +22,9 @@
 10. With `--mirror`, a start is accepted only when the run that's written agrees with its check run
     within my tolerance. Every other start is flagged.
 11. A mirrored sample has no output.
+12. The result and the list are just what they would be if the skipped lines weren't in my recording,
+    wherever a read happens to end.
+13. No filter is fed a value from a skipped line.
 
 ## Other rules that a user would notice
 - A recording and a filter have just the text forms that README.md gives. Timestamps and miniSEED
@@ -22,6 +32,7 @@
 - Gaps aren't filled. Without `--mirror`, only the gap is listed, and not the filter's fresh start
   after it or at the start of the recording.
 - With `--mirror`, the summary always counts starts, even if the recording is empty.
+- With `--repeats` above 0, the summary always counts the skipped lines, after any starts.
 - A start's try and then its check run take turns in one of the `--jobs`. Each has its own `--timeout`.
   The next try only begins once they've disagreed.
 - A failed filter's message gives the positions of recorded samples only, and counts the mirrored ones.
