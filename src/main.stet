@@ -88,7 +88,7 @@ fn check_replaceable(result: Path, recording: Path?) {
 
 fn run(options: Options, read_size: ReadSize) -> Report {
   // No stretch is cut with a longer run-up than the user allows, or mirrored unless they ask.
-  claim before Source.new(_, _, cut_by) {
+  claim before Source.new(_, _, cut_by, _) {
     cut_by.mirror == options.mirror
       and if options.max_run_up is some(given) { cut_by.max_run_up == given }
   }
@@ -111,7 +111,7 @@ fn run(options: Options, read_size: ReadSize) -> Report {
   rules = Rules { first_run_up, tolerance: options.tolerance }
   check_replaceable(options.result.path(), options.recording?.path())
   input = io.reader_or_stdin(options.recording?.path())
-  source = Source.new(input, read_size, lengths)
+  source = Source.new(input, read_size, lengths, repeats: 0)
   workers = open_files.jobs_that_fit(options.jobs else cores.count())
   var pipeline = Pipeline.new(source, rules, workers)
 

@@ -1,5 +1,6 @@
 // The text of a recording, which has a line such as "1200 -37" for each sample: its position, and
 // then its value. A result is written the same way.
+import ./recent { Recent }
 
 // Positions have at most 18 digits, so that sums of positions and lengths fit in an Int.
 pub const position_limit = 1_000_000_000_000_000_000
@@ -32,6 +33,7 @@ pub table Problem | message: LogLine {
   not_a_sample    | "expected a position and a value, both integers of 64 bits"
   far_position    | "the position has more than 18 digits"
   out_of_order    | "the position isn't after the one before it"
+  not_a_repeat    | "the position isn't after the one before it, and no earlier line has it"
   too_long        | "the line is far too long to be a sample"
   cut_short       | "it has no line feed, so it may be cut short"
 }
@@ -47,8 +49,8 @@ const separator = ascii_set(" \t")
 // Whole lines of a recording, and the number of the first of them.
 pub data Excerpt { first_line: Int, text: List<u8> }
 
-// An excerpt's samples, and the number of the line that has the first one.
-pub data Parsed { blocks: List<Block> = [], first_sample_line: Int = 0 }
+// An excerpt's samples, and how many of its lines were skipped as repeats.
+pub data Parsed { blocks: List<Block> = [], skipped: Int = 0 }
 
 // The position and the value on a line that has two integers, with spaces or tabs between them.
 pub spec fn sample_on(line: [u8]) -> (Int, Int)? {
@@ -65,60 +67,67 @@ spec fn is_valid(line: [u8]) -> Bool {
   position.abs() < position_limit and Int.min_value() <= value <= Int.max_value()
 }
 
-spec fn have_rising_positions(lines: [List<u8>]) -> Bool {
-  every j in 0..lines.size {
-    every i in 0..j {
-      if sample_on(lines[i]) is some(earlier) and sample_on(lines[j]) is some(later) {
-        earlier.0 < later.0
-      }
-    }
+pub spec fn has_line_at(lines: [List<u8>], position: Int) -> Bool {
+  any line in lines { sample_on(line) is some(sample) and sample.0 == position }
+}
+
+// No line has this position or a higher one.
+pub spec fn are_below(lines: [List<u8>], position: Int) -> Bool {
+  every line in lines {
+    if sample_on(line) is some(sample) { sample.0 < position }
   }
 }
 
-pub spec fn has_line_for(lines: [List<u8>], position: Int, value: Int) -> Bool {
-  any line in lines { sample_on(line) == (position, value) }
+// The value on the first line that has this position.
+pub spec fn first_value(lines: [List<u8>], position: Int) -> Int? {
+  last = lines.last() else return none
+  if first_value(lines[..lines.size - 1], position) is some(value) { return value }
+  if sample_on(last) is some(sample) and sample.0 == position { sample.1 } else { none }
 }
 
-// Excerpts are parsed independently, so that several cores can do it. Then call `check_follows`.
-pub fn Excerpt.parse(self) -> Parsed {
-  spec lines = @text.line_list()
-  claim succeeds == (have_rising_positions(lines) and every line in lines { is_valid(line) })
+// After `earlier` and then `lines`, this position is a new highest one, or repeats a recent one.
+spec fn may_come_next(earlier: Recent, lines: [List<u8>], position: Int) -> Bool {
+  (position >= earlier.end and are_below(lines, position))
+    or (position + earlier.repeats >= earlier.end
+      and are_below(lines, position + earlier.repeats)
+      and (earlier.was_recorded(position) or has_line_at(lines, position)))
+}
 
-  // The blocks have each line's value at that line's position, and nothing else.
+spec fn are_in_order(earlier: Recent, lines: [List<u8>]) -> Bool {
+  every i, line in lines {
+    if sample_on(line) is some(sample) { may_come_next(earlier, lines[..i], sample.0) }
+  }
+}
+
+// `earlier` has the positions of the samples that come before the excerpt.
+pub fn Excerpt.parse(self, earlier: Recent) -> Parsed {
+  spec lines = @text.line_list()
+  claim succeeds == (are_in_order(earlier, lines) and every line in lines { is_valid(line) })
+
+  // The blocks have the first value for each new position, and nothing else.
   claim if succeeds {
     are_ascending(result.blocks) and every position: Int, value: Int {
-      has_sample(result.blocks, position, value) == has_line_for(lines, position, value)
+      has_sample(result.blocks, position, value)
+        == (position >= earlier.end and first_value(lines, position) == value)
     }
   }
 
-  var parsed = Parsed {}, next_position = 0
+  var parsed = Parsed {}, next_position = earlier.end
   for offset, line in @text.lines() {
-    invariant have_rising_positions(lines[..offset])
-      and every done in lines[..offset] { is_valid(done) }
-    invariant every done in lines[..offset] {
-      if sample_on(done) is some(sample) {
-        not parsed.blocks.is_empty() and sample.0 < next_position
-      }
-    }
-
-    invariant parsed.blocks.is_empty() or any done in lines[..offset] {
-      sample_on(done) is some(sample) and sample.0 == next_position - 1
-    }
-
-    invariant if parsed.blocks.last() is some(last) {
-      next_position == last.start + last.values.size
-    }
-
-    invariant every position: Int, value: Int {
-      has_sample(parsed.blocks, position, value) == has_line_for(lines[..offset], position, value)
-    }
-
     line_number = @first_line + offset
     (position, value) = parse_line(line, line_number) else continue
-    if parsed.blocks.is_empty() {
-      parsed.first_sample_line = line_number
-    } else if position < next_position {
-      fail BadLine { line_number, problem: :out_of_order }
+    if position < next_position {
+      if position < next_position - earlier.repeats {
+        fail BadLine { line_number, problem: :out_of_order }
+      }
+
+      // Skipping the only line for a position would lose a sample.
+      if not earlier.was_recorded(position) and not parsed.has(position) {
+        fail BadLine { line_number, problem: :not_a_repeat }
+      }
+
+      parsed.skipped += 1
+      continue
     }
 
     if parsed.blocks.is_empty() or position > next_position {
@@ -132,14 +141,13 @@ pub fn Excerpt.parse(self) -> Parsed {
   parsed
 }
 
-// `end` is the position just past the last sample of the earlier excerpts.
-pub fn Parsed.check_follows(self, end: Int) {
-  claim fails == (@blocks.first() is some(block) and block.start < end)
-
-  if @blocks.first() is some(block) and block.start < end {
-    fail BadLine { line_number: @first_sample_line, problem: :out_of_order }
-  }
+fn Parsed.has(self, position: Int) -> Bool {
+  at = @blocks.partition_point(block => block.end() <= position)
+  @blocks.get(at) is some(block) and block.start <= position
 }
+
+// `end` is the position just past the last sample of the earlier excerpts.
+pub fn Parsed.follows(self, end: Int) -> Bool { (@blocks.first()?.start else end) >= end }
 
 // `line` is what follows the recording's last line feed. Nothing shows whether a sample there is
 // whole, so it's refused.

@@ -1,4 +1,12 @@
-fn parse_all(text: [u8]) -> List<Block> { Excerpt { first_line: 1, text }.parse().blocks }
+import ./stretches { Length, Span }
+
+fn parse_all(text: [u8]) -> List<Block> { parse_after([], text, repeats: 0).blocks }
+
+fn parse_after(spans: [Span], text: [u8], repeats: Length) -> Parsed {
+  var earlier = Recent.new(repeats)
+  for span in spans { earlier.add(span) }
+  Excerpt { first_line: 1, text }.parse(earlier)
+}
 
 fn all_lines(block: Block) -> List<u8> { block.lines(0, block.values.size) }
 
@@ -22,9 +30,37 @@ test "positions have to rise, from one excerpt to the next too" {
     problem: :out_of_order,
   }
 
-  parsed = Excerpt { first_line: 8, text: "# comment\n5 0\n".bytes }.parse()
-  parsed.check_follows(5)
-  expect parsed.check_follows(6) fails BadLine { line_number: 9, problem: :out_of_order }
+  excerpt = Excerpt { first_line: 8, text: "# comment\n5 0\n".bytes }
+  var earlier = Recent.new(0)
+  earlier.add(Span { start: 0, end: 5 })
+  parsed = excerpt.parse(earlier)
+  expect parsed.follows(5) and not parsed.follows(6)
+  earlier.add(Span { start: 5, end: 6 })
+  expect excerpt.parse(earlier) fails BadLine { line_number: 9, problem: :out_of_order }
+}
+
+test "a repeat is skipped, whether its first line is in the same excerpt or an earlier one" {
+  text = "2 -1\n3 30\n1 -1\n3 -1\n4 40\n6 60\n4 -1\n6 -1\n"
+  expect parse_after([Span { start: 1, end: 3 }], text, repeats: 3) == Parsed {
+    blocks: [Block { start: 3, values: [30, 40] }, Block { start: 6, values: [60] }],
+    skipped: 5,
+  }
+}
+
+test "a step back is measured from the highest position, and not from the latest" {
+  expect parse_after(
+    [Span { start: 90, end: 101 }],
+    "99 0\n98 0\n97 0\n",
+    repeats: 3,
+  ) fails BadLine { line_number: 3, problem: :out_of_order }
+}
+
+test "a step back into a gap, or before the first sample, isn't a repeat" {
+  earlier = [Span { start: 1, end: 3 }, Span { start: 4, end: 5 }]
+  expect parse_after(earlier, "6 0\n8 0\n{each(0, 3, 5, 7)} 0\n", repeats: 99) fails BadLine {
+    line_number: 3,
+    problem: :not_a_repeat,
+  }
 }
 
 test "the farthest positions and the largest values are kept exactly" {

@@ -5,10 +5,11 @@ part proofs/source
 import cores
 import io
 import ./mirror
+import ./recent { Recent }
 import ./recording {
-  BadLine, Block, Excerpt, Parsed, are_ascending, has_line_for, has_sample, position_limit,
+  BadLine, Block, Excerpt, Parsed, are_ascending, first_value, has_sample, position_limit,
 }
-import ./stretches { Cutter, Feed, Lengths, Span, Stretch }
+import ./stretches { Cutter, Feed, Length, Lengths, Span, Stretch }
 
 pub type Count = Size where it > 0
 
@@ -24,6 +25,8 @@ pub type Source {
   input: io.Reader,
   read_size: ReadSize,
   lines_read: Int = 0,
+  pub readonly repeats_skipped: Int = 0,
+  recent: Recent,
   pub readonly cutter: Cutter,
   blocks: Deque<Block> = Deque(),
   // Every block that was read, including those that are forgotten.
@@ -56,9 +59,9 @@ spec fn is_between_lines(contents: [u8], at: Int) -> Bool {
   at == 0 or contents.get(at - 1) == '\n'
 }
 
-// The samples that were read are just those on the lines of `contents` that the input has passed,
-// each of which has its line feed. The recording ends only where all that's left is one line that
-// has none, and is blank or a comment.
+// The samples that were read are the first for each position on the lines of `contents` that the
+// input has passed, each of which has its line feed. The recording ends only where all that's left
+// is one line that has none, and is blank or a comment.
 spec fn Source.matches(self, contents: [u8]) -> Bool {
   at = @input.position()
   0 <= at <= contents.size
@@ -66,7 +69,7 @@ spec fn Source.matches(self, contents: [u8]) -> Bool {
     and (not @cutter.has_ended
       or (not contents[at..].has('\n') and recording.is_blank_or_comment(contents[at..])))
     and every position: Int, value: Int {
-      @has_read(position, value) == has_line_for(contents[..at].line_list(), position, value)
+      @has_read(position, value) == (first_value(contents[..at].line_list(), position) == value)
     }
 }
 
@@ -85,13 +88,18 @@ pub spec fn Source.is_new(self) -> Bool {
   @cutter.stretches.is_empty() and @held_from == -position_limit
 }
 
-pub fn Source.new(take input: io.Reader, read_size: ReadSize, lengths: Lengths) -> Source {
+pub fn Source.new(
+  take input: io.Reader,
+  read_size: ReadSize,
+  lengths: Lengths,
+  repeats: Length,
+) -> Source {
   claim result.is_new() and result.cutter.lengths == lengths
   claim every contents: List<u8> {
     if (old input).position() == 0 { result.matches(contents) }
   }
 
-  Source { input, read_size, cutter: Cutter.new(lengths) }
+  Source { input, read_size, recent: Recent.new(repeats), cutter: Cutter.new(lengths) }
 }
 
 // Returns none after the last stretch.
@@ -154,14 +162,15 @@ fn Source.read_more(edit self) {
     excerpts.push(excerpt)
   }
 
-  for done, parsed in take cores.map(excerpts, excerpt => excerpt.parse()) {
-    invariant every position: Int, value: Int {
-      @has_read(position, value)
-        == ((old self).has_read(position, value)
-          or has_line_for(lines_of(excerpts[..done]), position, value))
+  // Each excerpt is parsed as if it began the recording, so that several cores can do it. The few
+  // that step back into earlier ones are parsed again, in their turn.
+  nothing = Recent.new(@recent.repeats)
+  for done, alone in take cores.map(excerpts, excerpt => parse_alone(excerpt, nothing)) {
+    if take alone is some(parsed) and parsed.follows(@recent.end) {
+      @add(parsed)
+    } else {
+      @add(excerpts[done].parse(@recent))
     }
-
-    @add(parsed)
   }
 
   // The last line is checked after the others, so that an earlier bad one is what's reported.
@@ -171,18 +180,28 @@ fn Source.read_more(edit self) {
   }
 }
 
+// Returns none if the excerpt can't be judged without the lines before it.
+fn parse_alone(excerpt: Excerpt, nothing: Recent) -> Parsed? {
+  excerpt.parse(nothing) catch e {
+    if nothing.repeats == 0 { fail e }
+    return none
+  }
+}
+
 spec fn lines_of(excerpts: [Excerpt]) -> [List<u8>] {
   excerpts.flat_map(excerpt => excerpt.text.line_list())
 }
 
 fn Source.add(edit self, take parsed: Parsed) {
   proved require are_ascending(parsed.blocks)
-  claim if succeeds { @blocks_read == old @blocks_read + old parsed.blocks }
+  claim @blocks_read == old @blocks_read + old parsed.blocks
   claim @held_from == old @held_from and @cutter.stretches == old @cutter.stretches
 
-  parsed.check_follows(@cutter.end)
+  @repeats_skipped += parsed.skipped
   for block in take parsed.blocks {
-    @cutter.add(Span { start: block.start, end: block.end() })
+    span = Span { start: block.start, end: block.end() }
+    @recent.add(span)
+    @cutter.add(span)
     @blocks_read = proof_only(@blocks_read + [block])
     @blocks.push_back(block)
   }
