@@ -31,6 +31,7 @@ data Options {
   tolerance: Tolerance = 0,  // how far apart the two sides of a seam may be
   look_ahead: Length = 0,  // how much more to feed a filter that uses later samples
   mirror: Bool,  // let the filter settle on mirrored samples after each gap, and judge each start
+  repeats: Length = 0,  // how many positions the recording may step back over, with repeated lines
   timeout: Timeout?,  // the time limit for each run of the filter (default: none)
   filter: cli.Setting,  // reads an integer on each line, and prints one for each
   arguments: cli.Rest,  // the filter's arguments
@@ -93,6 +94,8 @@ fn run(options: Options, read_size: ReadSize) -> Report {
       and if options.max_run_up is some(given) { cut_by.max_run_up == given }
   }
 
+  claim before Source.new(_, _, _, repeats) { repeats == options.repeats }
+
   (first_run_up, max_run_up) = options.run_ups()
   lengths = Lengths {
     stretch: options.stretch,
@@ -111,7 +114,7 @@ fn run(options: Options, read_size: ReadSize) -> Report {
   rules = Rules { first_run_up, tolerance: options.tolerance }
   check_replaceable(options.result.path(), options.recording?.path())
   input = io.reader_or_stdin(options.recording?.path())
-  source = Source.new(input, read_size, lengths, repeats: 0)
+  source = Source.new(input, read_size, lengths, options.repeats)
   workers = open_files.jobs_that_fit(options.jobs else cores.count())
   var pipeline = Pipeline.new(source, rules, workers)
 
@@ -130,7 +133,7 @@ fn run_and_report(options: Options, read_size: ReadSize = ReadSize {}) -> u8 {
   }
 
   exit_code: u8 = if report.unsettled_count() > 0 { exit_unsettled } else { 0 }
-  summary = report.summary(with_starts: options.mirror)
+  summary = report.summary(with_starts: options.mirror, with_repeats: options.repeats > 0)
   io.report(exit_code, "seamless: {system.unquoted_line(summary)}")
 }
 

@@ -231,6 +231,8 @@ test "options that make no sense are refused" with scenarios {
     "--run-up 10000 --max-run-up 5000",
     "--tolerance=-1",
     "--timeout 0s",
+    "--repeats=-1",
+    "--repeats 1000000000000000001",
   )
   with_tool(() => {
     expect run_command("-i in -o out {option} sum 1").exit_code == 2
@@ -302,11 +304,7 @@ test "a bad recording leaves the earlier result alone" with scenarios {
 }
 
 fn cut_short_at(line_number: Int) -> CommandResult {
-  problem = "it has no line feed, so it may be cut short"
-  CommandResult {
-    exit_code: 2,
-    stderr: "seamless: line {line_number} of the recording: {problem}\n",
-  }
+  refused_at(line_number, "it has no line feed, so it may be cut short")
 }
 
 test "a recording that's cut short is refused, and leaves the earlier result alone" with scenarios {
@@ -363,6 +361,68 @@ test "a last line that's blank or a comment needs no line feed" with scenarios {
     ran = run_command("-o out sum 1", input: "1 5\n4 6\n{last_line}")
     expect ran.exit_code == 0 and ran.stdout == "gap 2 3\n"
     expect read_file("out") == "1 5\n4 6\n"
+  })
+}
+
+test "repeats are skipped, and are counted at the end of the summary" with scenarios {
+  (repeated, count) = each(
+    ("", "0 repeats"),
+    ("100 -1\n", "1 repeat"),
+    ("98 5\n99 6\n100 7\n", "3 repeats"),
+    ("100 -1\n98 -1\n".repeat(1236), "2,472 repeats"),
+  )
+  (flag, starts) =
+    each(("", ""), ("--mirror ", "; 1 start accepted (longest run-up 2), 0 unsettled"))
+  with_tool(() => {
+    recording = "98 5\n99 6\n100 7\n# next day\n{repeated}101 8\n"
+    expect run_command("-o out --repeats 3 --run-up 2 {flag}sum 1", input: recording)
+      == CommandResult {
+        stderr: "seamless: 4 samples, 0 gaps, 0 seams accepted, 0 unsettled{starts}; {count} skipped\n",
+      }
+
+    expect read_file("out") == "98 5\n99 6\n100 7\n101 8\n"
+  })
+}
+
+test "--repeats may reach across nearly all positions" with scenarios {
+  recording = "-999999999999999999 1\n0 2\n"
+  with_tool(() => {
+    command = "-o out --repeats 1000000000000000000 sum 1"
+    expect run_command(command, input: recording + recording).exit_code == 0
+    expect read_file("out") == recording
+    expect run_command(command, input: "{recording}1 3\n{recording}") == refused_at(4, out_of_order)
+  })
+}
+
+const out_of_order = "the position isn't after the one before it"
+const not_a_repeat = "the position isn't after the one before it, and no earlier line has it"
+
+fn refused_at(line_number: Int, problem: Str) -> CommandResult {
+  CommandResult {
+    exit_code: 2,
+    stderr: "seamless: line {line_number} of the recording: {problem}\n",
+  }
+}
+
+test "only a whole line that repeats a recent position is skipped, wherever a read ends"
+    with scenarios {
+  read_size = ReadSize { excerpts: each(1, 2, 32), bytes_per_excerpt: each(6, 12, 16, 64) }
+  (repeats, recording, refusal) = each(
+    (3, "97 4\n98 5\n99 6\n100 7\n99 6\n98 5\n97 4\n101 8\n", refused_at(7, out_of_order)),
+    (0, "1 10\n2 20\n2 20\n3 30\n", refused_at(3, out_of_order)),
+    (3, "1 1\n2 2\n6 6\n4 4\n7 7\n", refused_at(4, not_a_repeat)),
+    (3, "5 5\n5 5\n4 4\n", refused_at(3, not_a_repeat)),
+    (5, "1 10\n2 20\n2 2", cut_short_at(3)),
+    (
+      5,
+      "1 1\n1 1\n1 x\n",
+      refused_at(3, "expected a position and a value, both integers of 64 bits"),
+    ),
+  )
+  with_small_reads(read_size, () => {
+    write_file("out", "earlier")
+    expect run_command("-o out --repeats {repeats} sum 1", input: recording) == refusal
+    expect read_file("out") == "earlier"
   })
 }
 

@@ -159,6 +159,7 @@ fn Pipeline.coordinate(edit self, save: fn([u8]) fails io.Error) {
   }
 
   if @stitcher.stretch_count() > 0 { panic("a stretch is undecided, but needs no run") }
+  @report.repeats_skipped = @source.repeats_skipped
   queue.close(waiting)
 }
 

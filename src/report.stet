@@ -22,6 +22,7 @@ pub type Report {
   gaps: Int = 0,
   seams: Tally = Tally {},
   starts: Tally = Tally {},
+  pub repeats_skipped: Int = 0,
 }
 
 pub fn Report.new() -> Report { Report {} }
@@ -80,9 +81,13 @@ pub fn Report.note(edit self, piece: Piece) -> Text {
   lines
 }
 
-pub fn Report.summary(self, with_starts: Bool) -> Text {
+pub fn Report.summary(self, with_starts: Bool, with_repeats: Bool) -> Text {
   samples = @samples.with_noun("sample", "samples")
   var summary = "{samples}, {@gaps.with_noun("gap", "gaps")}, {@seams.summary("seam", "seams")}"
   if with_starts { summary.add("; {@starts.summary("start", "starts")}") }
+  if with_repeats {
+    summary.add("; {@repeats_skipped.with_noun("repeat", "repeats")} skipped")
+  }
+
   summary
 }
