@@ -1,5 +1,6 @@
 // These tests run the real main on a simulated machine.
 import exec { Script }
+import random
 import tasks
 import unix
 import server/scenarios {
@@ -423,6 +424,65 @@ test "only a whole line that repeats a recent position is skipped, wherever a re
     write_file("out", "earlier")
     expect run_command("-o out --repeats {repeats} sum 1", input: recording) == refusal
     expect read_file("out") == "earlier"
+  })
+}
+
+test "repeats change nothing that's fed, written or listed, wherever a read ends" (
+  case: Case,
+  reach: model.Small,
+  jobs: model.Small,
+  excerpts: FewExcerpts,
+  bytes_per_excerpt: FewBytes,
+) with scenarios {
+  expected = case.expected()
+  (recording, count) = case.repeating(reach * reach)
+  scenarios.run(
+    () => main_reading(ReadSize { excerpts, bytes_per_excerpt }),
+    autostart: false,
+    other_programs: _ => picky_sum(expected.feeds, :exit_with_error),
+    () => {
+      arguments = "-j {jobs} {case.arguments()}"
+      ran = run_command("-o out --repeats {reach * reach} {arguments}", input: recording)
+      expect ran.stdout == expected.list and read_file("out") == expected.result
+
+      plain = run_command("-o plain {arguments}", input: case.recording())
+      expect ran.exit_code == plain.exit_code
+      expect ran.stderr == "{plain.stderr.trim()}; {count.with_noun("repeat", "repeats")} skipped\n"
+    },
+  )
+}
+
+test "each line is kept, skipped or refused as in the model, wherever a read ends" (
+  seed: u16,
+  repeats: model.Small,
+  excerpts: FewExcerpts,
+  bytes_per_excerpt: FewBytes,
+) with scenarios {
+  var recording = "", kept = "", refusal: CommandResult? = none
+  var positions = List<Int>(), rng = random.new(seed)
+  for line_number in 1..=1 + rng.below(30) {
+    position = (positions.max() else -5) + [1, 1, 1, 1, 1, 3, 0, -rng.below(8)][rng.below(8)]
+    line = "{position} {line_number}\n"
+    match model.fate(positions, position, repeats) {
+      :kept => kept.add(line)
+      :skipped => {}
+      :too_far_back => refusal = refusal else refused_at(line_number, out_of_order)
+      :never_recorded => refusal = refusal else refused_at(line_number, not_a_repeat)
+    }
+
+    recording.add(line)
+    positions.push(position)
+  }
+
+  with_small_reads(ReadSize { excerpts, bytes_per_excerpt }, () => {
+    // With such short lengths, a repeat's first value has often been forgotten.
+    lengths = "--stretch 1 --overlap 1 --max-run-up 1"
+    ran = run_command("-o out -j 1 --repeats {repeats} {lengths} sum 1", input: recording)
+    if refusal is some(expected) {
+      expect ran.exit_code == 2 and ran.stderr == expected.stderr and read_file("out") is none
+    } else {
+      expect ran.exit_code == 0 and read_file("out") == kept
+    }
   })
 }
 

@@ -69,6 +69,36 @@ pub fn Case.recording(self) -> Text {
   text
 }
 
+// What becomes of a line with `--repeats`.
+pub type Fate = kept | skipped | too_far_back | never_recorded
+
+pub fn fate(earlier: [Int], position: Int, repeats: Int) -> Fate {
+  highest = earlier.max() else return :kept
+  if position > highest { return :kept }
+  if position <= highest - repeats { return :too_far_back }
+  if earlier.has(position) { :skipped } else { :never_recorded }
+}
+
+// Returns the recording with repeats in it, and how many. Their value is one that no sample has.
+pub fn Case.repeating(self, repeats: Int) -> (Text, Int) {
+  var text = "", count = 0, earlier = List<Int>()
+  var rng = random.new(@seed)
+  for (first, values) in @segments() {
+    for offset, value in values {
+      text.add("{first + offset} {value}\n")
+      earlier.push(first + offset)
+      for _ in 0..[0, 0, 0, 1, 9][rng.below(5)] {
+        position = first + offset - rng.below(20)
+        if fate(earlier, position, repeats) is not :skipped { continue }
+        text.add("{position} 9\n")
+        count += 1
+      }
+    }
+  }
+
+  (text, count)
+}
+
 pub fn Case.expected(self) -> Expected {
   var expected = Expected {}, previous_end: Int? = none
   for (first, values) in @segments() {
