@@ -11,13 +11,29 @@ pub type Recent {
   // The parts with no gap that reach `start()` or beyond, in order.
   parts: Deque<Span> = Deque(),
 }
+  claim every part in @parts { part.start < part.end <= @end }
+  claim every i in 0..@parts.size {
+    every j in i + 1..@parts.size { @parts[i].end <= @parts[j].start }
+  }
 
-pub fn Recent.new(repeats: Length) -> Recent { Recent { repeats } }
+pub spec fn Recent.has(self, position: Int) -> Bool {
+  any part in @parts { part.has(position) }
+}
+
+pub spec fn Recent.is_new(self) -> Bool { @end == 1 - position_limit and @parts.is_empty() }
+
+pub fn Recent.new(repeats: Length) -> Recent {
+  claim result.is_new() and result.repeats == repeats
+
+  Recent { repeats }
+}
 
 // The lowest position that the recording may step back to.
 pub fn Recent.start(self) -> Int { @end - @repeats }
 
 pub fn Recent.was_recorded(self, position: Int) -> Bool {
+  claim result == @has(position)
+
   at = @parts.size.partition_point(i => @parts[i].end <= position)
   @parts.get(at) is some(part) and part.start <= position
 }
@@ -25,6 +41,14 @@ pub fn Recent.was_recorded(self, position: Int) -> Bool {
 // Takes the positions of the next samples.
 pub fn Recent.add(edit self, span: Span) {
   require @end <= span.start < span.end
+  claim @end == span.end and @repeats == old @repeats
+
+  // No position is made up, and none that may be stepped back to is forgotten.
+  claim every position: Int {
+    if @has(position) or position >= @start() {
+      @has(position) == ((old self).has(position) or span.has(position))
+    }
+  }
 
   if edit @parts.last() is some(last) and last.end == span.start {
     last.end = span.end

@@ -1,6 +1,9 @@
 // The text of a recording, which has a line such as "1200 -37" for each sample: its position, and
 // then its value. A result is written the same way.
+part proofs/recording
+
 import ./recent { Recent }
+import ./stretches { Length }
 
 // Positions have at most 18 digits, so that sums of positions and lengths fit in an Int.
 pub const position_limit = 1_000_000_000_000_000_000
@@ -80,6 +83,11 @@ pub spec fn are_below(lines: [List<u8>], position: Int) -> Bool {
 
 // The value on the first line that has this position.
 pub spec fn first_value(lines: [List<u8>], position: Int) -> Int? {
+  claim (result is not none) == has_line_at(lines, position)
+  claim if result is some(value) {
+    any line in lines { sample_on(line) == (position, value) }
+  }
+
   last = lines.last() else return none
   if first_value(lines[..lines.size - 1], position) is some(value) { return value }
   if sample_on(last) is some(sample) and sample.0 == position { sample.1 } else { none }
@@ -90,33 +98,70 @@ spec fn may_come_next(earlier: Recent, lines: [List<u8>], position: Int) -> Bool
   (position >= earlier.end and are_below(lines, position))
     or (position + earlier.repeats >= earlier.end
       and are_below(lines, position + earlier.repeats)
-      and (earlier.was_recorded(position) or has_line_at(lines, position)))
+      and (earlier.has(position) or has_line_at(lines, position)))
 }
 
-spec fn are_in_order(earlier: Recent, lines: [List<u8>]) -> Bool {
+// Each line is well formed, and in its place.
+pub spec fn may_follow(earlier: Recent, lines: [List<u8>]) -> Bool {
   every i, line in lines {
-    if sample_on(line) is some(sample) { may_come_next(earlier, lines[..i], sample.0) }
+    is_valid(line)
+      and if sample_on(line) is some(sample) { may_come_next(earlier, lines[..i], sample.0) }
   }
+}
+
+// Each line is well formed, and none steps back over more than `repeats` positions. With 0, each
+// position is above all those before it.
+pub spec fn is_recording(lines: [List<u8>], repeats: Int) -> Bool {
+  every i, line in lines {
+    is_valid(line)
+      and if sample_on(line) is some(sample) { are_below(lines[..i], sample.0 + repeats) }
+  }
+}
+
+// The blocks have the first value for each position that's new after `earlier`, and nothing else.
+pub spec fn Parsed.is_from(self, earlier: Recent, lines: [List<u8>]) -> Bool {
+  are_ascending(@blocks) and every position: Int, value: Int {
+    has_sample(@blocks, position, value)
+      == (position >= earlier.end and first_value(lines, position) == value)
+  }
+}
+
+pub spec fn Parsed.stands_alone(self, repeats: Length, lines: [List<u8>]) -> Bool {
+  may_follow(Recent.new(repeats), lines) and @is_from(Recent.new(repeats), lines)
 }
 
 // `earlier` has the positions of the samples that come before the excerpt.
 pub fn Excerpt.parse(self, earlier: Recent) -> Parsed {
   spec lines = @text.line_list()
-  claim succeeds == (are_in_order(earlier, lines) and every line in lines { is_valid(line) })
-
-  // The blocks have the first value for each new position, and nothing else.
-  claim if succeeds {
-    are_ascending(result.blocks) and every position: Int, value: Int {
-      has_sample(result.blocks, position, value)
-        == (position >= earlier.end and first_value(lines, position) == value)
-    }
-  }
+  claim succeeds == may_follow(earlier, lines)
+  claim if succeeds { result.is_from(earlier, lines) }
 
   var parsed = Parsed {}, next_position = earlier.end
   for offset, line in @text.lines() {
+    invariant may_follow(earlier, lines[..offset]) and are_below(lines[..offset], next_position)
+    invariant next_position >= earlier.end
+    invariant next_position == earlier.end or has_line_at(lines[..offset], next_position - 1)
+    invariant if parsed.blocks.last() is some(last) {
+      next_position == last.start + last.values.size
+    }
+
+    invariant parsed.is_from(earlier, lines[..offset])
+
+    proof one_more_line(earlier, lines, offset)
     line_number = @first_line + offset
     (position, value) = parse_line(line, line_number) else continue
     if position < next_position {
+      proof first_value_fits(lines[..offset], position)
+      prove if first_value(lines[..offset], position) is some(first) and position >= earlier.end {
+        has_sample(parsed.blocks, position, first)
+      }
+
+      prove if position < earlier.end and has_line_at(lines[..offset], position) {
+        earlier.has(position)
+      } by {
+        repeats_were_recorded(earlier, lines[..offset], position)
+      }
+
       if position < next_position - earlier.repeats {
         fail BadLine { line_number, problem: :out_of_order }
       }
@@ -142,7 +187,14 @@ pub fn Excerpt.parse(self, earlier: Recent) -> Parsed {
 }
 
 fn Parsed.has(self, position: Int) -> Bool {
+  proved require are_ascending(@blocks)
+  claim result == any value: Int { has_sample(@blocks, position, value) }
+
   at = @blocks.partition_point(block => block.end() <= position)
+  prove if @blocks.get(at) is some(block) and block.start <= position {
+    has_sample(@blocks, position, block.values[position - block.start])
+  }
+
   @blocks.get(at) is some(block) and block.start <= position
 }
 

@@ -1,4 +1,4 @@
-import ./stretches { Length, Span }
+import ./stretches { Span }
 
 fn parse_all(text: [u8]) -> List<Block> { parse_after([], text, repeats: 0).blocks }
 

@@ -26,11 +26,13 @@ pub type Source {
   read_size: ReadSize,
   lines_read: Int = 0,
   pub readonly repeats_skipped: Int = 0,
-  recent: Recent,
+  pub readonly recent: Recent,
   pub readonly cutter: Cutter,
   blocks: Deque<Block> = Deque(),
   // Every block that was read, including those that are forgotten.
   blocks_read: ProofOnly<List<Block>> = proof_only([]),
+  // Every whole line that was parsed, including those that were skipped.
+  lines: ProofOnly<List<List<u8>>> = proof_only([]),
   // No sample from this position on has been forgotten.
   pub readonly held_from: ProofOnly<Int> = proof_only(-position_limit),
 }
@@ -45,6 +47,22 @@ pub type Source {
     @cutter.was_recorded(position)
       == any block in @blocks_read { block.start <= position < block.end() }
   }
+  // Each position that's on a line was read, with its first line's value, and nothing else was.
+  claim recording.is_recording(@lines, @recent.repeats)
+  claim has_first_values(@blocks_read, @lines)
+  // Only positions that were read are remembered, and so are all that may be stepped back to.
+  claim @recent.end == @cutter.end and every position: Int {
+    if @recent.has(position) or position >= @recent.start() {
+      @recent.has(position) == @cutter.was_recorded(position)
+    }
+  }
+  claim every method { @recent.repeats == old @recent.repeats }
+
+spec fn has_first_values(blocks: [Block], lines: [List<u8>]) -> Bool {
+  every position: Int, value: Int {
+    has_sample(blocks, position, value) == (first_value(lines, position) == value)
+  }
+}
 
 pub spec fn Source.has_read(self, position: Int, value: Int) -> Bool {
   has_sample(@blocks_read, position, value)
@@ -59,18 +77,16 @@ spec fn is_between_lines(contents: [u8], at: Int) -> Bool {
   at == 0 or contents.get(at - 1) == '\n'
 }
 
-// The samples that were read are the first for each position on the lines of `contents` that the
-// input has passed, each of which has its line feed. The recording ends only where all that's left
-// is one line that has none, and is blank or a comment.
+// The lines that the samples were read from are just those of `contents` that the input has passed,
+// each of which has its line feed. The recording ends only where all that's left is one line that
+// has none, and is blank or a comment.
 spec fn Source.matches(self, contents: [u8]) -> Bool {
   at = @input.position()
   0 <= at <= contents.size
     and is_between_lines(contents, at)
     and (not @cutter.has_ended
       or (not contents[at..].has('\n') and recording.is_blank_or_comment(contents[at..])))
-    and every position: Int, value: Int {
-      @has_read(position, value) == (first_value(contents[..at].line_list(), position) == value)
-    }
+    and @lines == contents[..at].line_list()
 }
 
 // Every position in `span` was recorded, and none has been forgotten.
@@ -94,7 +110,7 @@ pub fn Source.new(
   lengths: Lengths,
   repeats: Length,
 ) -> Source {
-  claim result.is_new() and result.cutter.lengths == lengths
+  claim result.is_new() and result.cutter.lengths == lengths and result.recent.repeats == repeats
   claim every contents: List<u8> {
     if (old input).position() == 0 { result.matches(contents) }
   }
@@ -164,13 +180,11 @@ fn Source.read_more(edit self) {
 
   // Each excerpt is parsed as if it began the recording, so that several cores can do it. The few
   // that step back into earlier ones are parsed again, in their turn.
-  nothing = Recent.new(@recent.repeats)
-  for done, alone in take cores.map(excerpts, excerpt => parse_alone(excerpt, nothing)) {
-    if take alone is some(parsed) and parsed.follows(@recent.end) {
-      @add(parsed)
-    } else {
-      @add(excerpts[done].parse(@recent))
-    }
+  repeats = @recent.repeats
+  for done, alone in take cores.map(excerpts, excerpt => parse_alone(excerpt, repeats)) {
+    invariant @lines == old @lines + lines_of(excerpts[..done])
+
+    @add(excerpts[done], alone)
   }
 
   // The last line is checked after the others, so that an earlier bad one is what's reported.
@@ -181,9 +195,13 @@ fn Source.read_more(edit self) {
 }
 
 // Returns none if the excerpt can't be judged without the lines before it.
-fn parse_alone(excerpt: Excerpt, nothing: Recent) -> Parsed? {
-  excerpt.parse(nothing) catch e {
-    if nothing.repeats == 0 { fail e }
+fn parse_alone(excerpt: Excerpt, repeats: Length) -> Parsed? {
+  claim if succeeds and result is some(parsed) {
+    parsed.stands_alone(repeats, excerpt.text.line_list())
+  }
+
+  excerpt.parse(Recent.new(repeats)) catch e {
+    if repeats == 0 { fail e }
     return none
   }
 }
@@ -192,19 +210,34 @@ spec fn lines_of(excerpts: [Excerpt]) -> [List<u8>] {
   excerpts.flat_map(excerpt => excerpt.text.line_list())
 }
 
-fn Source.add(edit self, take parsed: Parsed) {
-  proved require are_ascending(parsed.blocks)
-  claim @blocks_read == old @blocks_read + old parsed.blocks
+// `alone` is what `parse_alone` made of the excerpt.
+fn Source.add(edit self, excerpt: Excerpt, take alone: Parsed?) {
+  spec lines = excerpt.text.line_list()
+  proved require if alone is some(parsed) { parsed.stands_alone(@recent.repeats, lines) }
+  claim if succeeds { @lines == old @lines + lines }
   claim @held_from == old @held_from and @cutter.stretches == old @cutter.stretches
 
+  parsed = if take alone is some(whole) and whole.follows(@recent.end) {
+    proof recording.parsing_alone_is_enough(whole, @recent, lines)
+    whole
+  } else {
+    excerpt.parse(@recent)
+  }
+
+  proof excerpt_joins(self, parsed, lines)
+  spec blocks = parsed.blocks
   @repeats_skipped += parsed.skipped
-  for block in take parsed.blocks {
+  for done, block in take parsed.blocks {
+    invariant @blocks_read == old @blocks_read + blocks[..done]
+
     span = Span { start: block.start, end: block.end() }
     @recent.add(span)
     @cutter.add(span)
     @blocks_read = proof_only(@blocks_read + [block])
     @blocks.push_back(block)
   }
+
+  @lines = proof_only(@lines + lines)
 }
 
 // Returns none if no whole line is left. The rest of the input is then in its buffer.
