@@ -151,7 +151,6 @@ pub fn Excerpt.parse(self, earlier: Recent) -> Parsed {
     line_number = @first_line + offset
     (position, value) = parse_line(line, line_number) else continue
     if position < next_position {
-      proof first_value_fits(lines[..offset], position)
       prove if first_value(lines[..offset], position) is some(first) and position >= earlier.end {
         has_sample(parsed.blocks, position, first)
       }

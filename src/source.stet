@@ -225,11 +225,8 @@ fn Source.add(edit self, excerpt: Excerpt, take alone: Parsed?) {
   }
 
   proof excerpt_joins(self, parsed, lines)
-  spec blocks = parsed.blocks
   @repeats_skipped += parsed.skipped
-  for done, block in take parsed.blocks {
-    invariant @blocks_read == old @blocks_read + blocks[..done]
-
+  for block in take parsed.blocks {
     span = Span { start: block.start, end: block.end() }
     @recent.add(span)
     @cutter.add(span)

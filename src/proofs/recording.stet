@@ -22,13 +22,6 @@ proof fn one_more_line(earlier: Recent, lines: [List<u8>], at: Int) {
   }
 }
 
-pub proof fn first_value_fits(lines: [List<u8>], position: Int) {
-  require every line in lines { is_valid(line) }
-  claim if first_value(lines, position) is some(value) {
-    position.abs() < position_limit and Int.min_value() <= value <= Int.max_value()
-  }
-}
-
 pub proof fn first_value_joins(before: [List<u8>], after: [List<u8>], position: Int) {
   claim first_value(before + after, position)
     == (first_value(before, position) else first_value(after, position))
@@ -40,9 +33,6 @@ pub proof fn steps_join(before: [List<u8>], earlier: Recent, lines: [List<u8>]) 
   require is_recording(before, earlier.repeats) and are_below(before, earlier.end)
   require may_follow(earlier, lines)
   claim is_recording(before + lines, earlier.repeats)
-
-  prove every i in 0..lines.size { (before + lines)[..before.size + i] == before + lines[..i] }
-  prove every i in 0..before.size { (before + lines)[..i] == before[..i] }
 }
 
 // A line that steps back before the excerpt has a position that was recorded.
@@ -51,15 +41,12 @@ pub proof fn repeats_were_recorded(earlier: Recent, lines: [List<u8>], position:
   claim if position < earlier.end and has_line_at(lines, position) { earlier.has(position) }
 
   if lines.size > 0 {
-    one_more_line(earlier, lines, lines.size - 1)
     repeats_were_recorded(earlier, lines[..lines.size - 1], position)
   }
 }
 
 // An excerpt that doesn't step back into earlier ones needn't be parsed again.
 pub proof fn parsing_alone_is_enough(parsed: Parsed, earlier: Recent, lines: [List<u8>]) {
-  spec nothing = Recent.new(earlier.repeats)
-
   require parsed.stands_alone(earlier.repeats, lines)
   require parsed.follows(earlier.end)
 
@@ -69,8 +56,6 @@ pub proof fn parsing_alone_is_enough(parsed: Parsed, earlier: Recent, lines: [Li
     if sample_on(line) is some(sample) { sample.0 >= earlier.end }
   } by {
     if sample_on(line) is some(sample) {
-      first_value_fits(lines, sample.0)
-      prove is_valid(line) and sample.0 >= nothing.end and has_line_at(lines, sample.0)
       prove first_value(lines, sample.0) is some(value)
         and has_sample(parsed.blocks, sample.0, value)
     }

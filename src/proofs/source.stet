@@ -20,7 +20,6 @@ proof fn excerpt_joins(source: Source, parsed: Parsed, lines: [List<u8>]) {
     recording.has_line_at(source.lines, position) == source.cutter.was_recorded(position)
   } by {
     read_if_recorded(source, position)
-    recording.first_value_fits(source.lines, position)
     prove if first_value(source.lines, position) is some(value) { source.has_read(position, value) }
   }
 
@@ -30,8 +29,6 @@ proof fn excerpt_joins(source: Source, parsed: Parsed, lines: [List<u8>]) {
     }
   }
 
-  prove recording.are_below(source.lines, source.recent.end)
-
   recording.steps_join(source.lines, source.recent, lines)
   prove every position: Int, value: Int {
     has_sample(source.blocks_read + parsed.blocks, position, value)
@@ -39,8 +36,6 @@ proof fn excerpt_joins(source: Source, parsed: Parsed, lines: [List<u8>]) {
   } by {
     recording.first_value_joins(source.lines, lines, position)
     recording.repeats_were_recorded(source.recent, lines, position)
-    prove has_sample(source.blocks_read + parsed.blocks, position, value)
-      == (source.has_read(position, value) or has_sample(parsed.blocks, position, value))
   }
 }
 
