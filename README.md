@@ -34,7 +34,8 @@ At the start and after the gap, the filter has no run-up, so its result jumps to
     seamless [OPTIONS] --out RESULT FILTER [ARGUMENT...]
 
 - **The recording** (`--in`, or standard input) has a line `POSITION VALUE` for each sample. Positions
-  count samples, and have to rise. Any that are skipped are a gap. The result looks the same.
+  count samples, and have to rise, apart from what `--repeats` allows. Any that are left out are a
+  gap. The result looks the same.
   A last line with no line feed may have been cut short, so the recording is refused, unless that
   line is blank or a comment. A cut exactly between two lines can't be seen.
 - **The filter** is any program that reads an integer on each line, and prints one for each. Its
@@ -58,6 +59,7 @@ the result. The overlap is the start of the next stretch, and is where the two a
 | `--tolerance` | 0 | The largest difference allowed in any of them |
 | `--look-ahead` | 0 | Extra samples for a filter that uses later ones, such as a centered window |
 | `--mirror` | off | Go on in mirrored samples at each gap and end, and judge each start |
+| `--repeats` | 0 | How many positions the recording may step back over, with lines that are skipped |
 | `--jobs` | one for each CPU | The most filters that run at once |
 | `--timeout` | none | The time limit for each process, such as `5m` |
 
@@ -96,15 +98,32 @@ it gives what it would have given without the gap.
 A check run has to settle too, so a start may need twice the run-up that a seam does. With `--mirror`,
 none of `--run-up`, `--max-run-up` and `--look-ahead` can be above 10000000.
 
+## Day files that overlap
+If each file begins with the last samples of the one before, join them as they are:
+
+    cat day-*.txt | seamless -o filtered --repeats 1000 awk -f examples/highpass.awk
+
+`--repeats N` skips a line that repeats one of the N positions up to the highest so far. So after
+position 100, `--repeats 3` covers 98, 99 and 100. The summary then ends with a count, such as
+`; 2,472 repeats skipped`. Skipped lines aren't among its samples, and don't change the exit code.
+
+**Values aren't compared.** The first line for a position supplies its value, even if a repeat differs.
+
+A repeat has to be well formed, with its line feed, and counts in line numbers. A line that steps
+back further is refused. So is one that steps back into a gap or before the first sample, since it
+repeats nothing, and skipping it would lose a sample. To tell those apart, the gaps in the last N
+positions are kept in memory.
+
 ## What's proved
 These hold for any recording, any lengths, and any order in which runs finish. They say what a run
 gives if it succeeds. That it does succeed is only tested.
 
-- **Reading.** The samples that are read are just those on the recording's lines, each with its own
-  position and value, wherever a read happens to end. No value is taken from a line that has no line
-  feed. The recording isn't taken to end while any of its input is left, apart from a last line
-  that's blank or a comment. This assumes that the input doesn't change meanwhile (src/source.stet,
-  src/recording.stet).
+- **Reading.** The samples that are read are just those on the recording's lines, wherever a read
+  happens to end. Every position on a line is read, with the value on its first line, and never a
+  repeat's. No line steps back further than `--repeats` allows, so without it, positions rise. No
+  value is taken from a line that has no line feed. The recording isn't taken to end while any of its
+  input is left, apart from a last line that's blank or a comment. This assumes that the input doesn't
+  change meanwhile (src/source.stet, src/recording.stet, src/recent.stet).
 - **No stretch reaches across a gap,** with its run-up, overlap or look-ahead. The stretch, its
   overlap, its look-ahead and its longest run-up have the lengths that were asked for, unless a gap
   or an end of the recording cuts them short (src/stretches.stet). So no run-up is longer
@@ -149,6 +168,9 @@ gives if it succeeds. That it does succeed is only tested.
   the run fails if a start's try or its check run does.
 - The run-up starts and ends where the options or their defaults say, and doubles for each rerun
   (test/run_ups.sh).
+- Repeats change nothing in what's fed, the result, the list or the exit code, and the summary counts
+  them. That's compared with the same recording without them, wherever a read ends, and tried on day
+  files (test/repeats.sh).
 - A bad line is reported with its number, and before a last line that's cut short.
 - The result doesn't depend on `--jobs` or on timing, if the filter always gives the same answers.
   That includes a filter that fails or hangs on a rerun which turns out not to be needed, and one
