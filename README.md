@@ -95,6 +95,10 @@ has half of its run-up, over the part's first `--overlap` samples. The first try
 **Mirrored samples are a guess.** An accepted start means that the filter has settled, and not that
 it gives what it would have given without the gap.
 
+Settling is judged only by the check run. If the run-up is far too short, a slow filter can move less
+than the tolerance, and be accepted with its jump still there. So keep `--tolerance` small, and
+`--run-up` near the time that your filter takes to settle.
+
 A check run has to settle too, so a start may need twice the run-up that a seam does. With `--mirror`,
 none of `--run-up`, `--max-run-up` and `--look-ahead` can be above 10000000.
 
@@ -115,46 +119,46 @@ repeats nothing, and skipping it would lose a sample. To tell those apart, the g
 positions are kept in memory.
 
 ## What's proved
-These hold for any recording, any lengths, and any order in which runs finish. They say what a run
-gives if it succeeds. That it does succeed is only tested.
+These hold for any recording, any lengths, and any order in which filters finish, provided that the
+recording doesn't change while it's read. They say what the program gives if it succeeds. That it does
+succeed is only tested. So are passing most options on, moving samples between the steps below, saving
+the result and printing the list.
 
-- **Reading.** The samples that are read are just those on the recording's lines, wherever a read
-  happens to end. Every position on a line is read, with the value on its first line, and never a
-  repeat's. No line steps back further than `--repeats` allows, so without it, positions rise. No
-  value is taken from a line that has no line feed. The recording isn't taken to end while any of its
-  input is left, apart from a last line that's blank or a comment. This assumes that the input doesn't
-  change meanwhile (src/source.stet, src/recording.stet, src/recent.stet).
-- **No stretch reaches across a gap,** with its run-up, overlap or look-ahead. The stretch, its
-  overlap, its look-ahead and its longest run-up have the lengths that were asked for, unless a gap
-  or an end of the recording cuts them short (src/stretches.stet). So no run-up is longer
-  than a `--max-run-up` that you gave (src/main.stet). With `--mirror`, no run-up or look-ahead is
-  cut short.
-- **The samples for a run are those of one part and their mirror images,** each in its right place,
-  even if the part's end hasn't been read yet. So are those for a check run, which has half the
-  run-up (src/mirror.stet, src/source.stet, src/pipeline.stet). Without `--mirror`, none is mirrored.
-- **Every sample has one output, at the same position.** The pieces of the result have each recorded
-  position once, in order, and no others (src/pipeline.stet). The proofs follow a value in four
-  steps, and handing it from each to the next is only tested:
-  1. The samples for a run or a rerun are still held, and are those that were read at its positions
-     (src/source.stet).
+A *run* is one filter process. A *piece* is one stretch's share of the result.
+
+- **The whole recording is read, and nothing else,** wherever a read happens to end. Each position gets
+  the value on its first line, and never a repeat's. No line steps back further than `--repeats`
+  allows. No value is taken from a line that has no line feed (src/source.stet, src/recording.stet,
+  src/recent.stet).
+- **No stretch reaches across a gap,** even with its run-up, overlap or look-ahead (src/stretches.stet).
+- **Lengths are as you asked.** Only a gap or an end of the recording can shorten a stretch, its
+  overlap, its look-ahead or its longest run-up. With `--mirror`, nothing shortens the last two. The
+  longest run-up is never above a `--max-run-up` that you gave (src/stretches.stet, src/main.stet).
+- **The samples for a run all come from one part,** each in its right place. With `--mirror`, they
+  include that part's mirror images. The same goes for a check run, which has half the run-up
+  (src/mirror.stet, src/source.stet, src/pipeline.stet).
+- **Every sample has one output, at the same position.** The pieces have each recorded position once,
+  in order, and no others (src/pipeline.stet). A value is followed in four steps:
+  1. A run's samples are those that were read at its positions, on a rerun too (src/source.stet).
   2. They become the filter's input lines in order, and its output lines are read in order
      (src/filter.stet).
   3. A piece has one run's outputs for the piece's own positions (src/stitcher.stet).
   4. Its text has each value beside its position (src/recording.stet, src/pipeline.stet).
 - **Wherever two pieces touch, their seam is accepted or marked unsettled.** It's accepted only if
-  the two runs that supply the result agree within the tolerance all through their overlap. It's
-  marked only if they don't, and the later one had the longest run-up that's allowed and that the
-  recording has room for (src/seams.stet, src/stitcher.stet, src/pipeline.stet).
-- **With `--mirror`, every start is accepted or marked unsettled.** It's accepted only if the run that
-  supplies the result agrees with its own check run within the tolerance, over the first `--overlap`
-  samples or all of a shorter part. It's marked only if they don't. A start or a seam is then marked
-  only at the full `--max-run-up` (src/stretches.stet, src/stitcher.stet, src/pipeline.stet).
-- **Every gap and every unsettled seam or start has its line** for the list. A gap's line gives just
-  the positions that are missing, and there are no other lines (src/report.stet, src/pipeline.stet).
-  Printing them is only tested.
+  their two runs agree within the tolerance all through the overlap. It's marked only if they don't,
+  and the later one had its longest run-up (src/seams.stet, src/stitcher.stet, src/pipeline.stet).
+- **With `--mirror`, every start is accepted or marked unsettled.** It's accepted only if its run agrees
+  with its check run within the tolerance, over the first `--overlap` samples or all of a shorter part.
+  It's marked only if they don't, at the full `--max-run-up` (src/stretches.stet, src/stitcher.stet,
+  src/pipeline.stet).
+- **Every gap and every unsettled seam or start has its line** for the list, and there are no other
+  lines. A gap's line gives just the positions that are missing (src/report.stet, src/pipeline.stet).
+
+For seams and starts, what's proved is that two runs agree, and not that the filter has settled.
 
 ## What's checked on every run
 - A filter prints exactly one integer for each sample, and exits with 0.
+- No filter is given more than its stretch's longest run-up.
 - A stretch with a seam starts where the last piece ended, and there's an overlap to compare.
 - No stretch is left undecided at the end. The proof that no sample is left out relies on this.
 
@@ -177,5 +181,7 @@ gives if it succeeds. That it does succeed is only tested.
   whose helpers end just after it does (test/helpers.sh). Nor does it depend on how many
   filters the limit on open files has room for (test/open_files.sh).
 - The result never replaces the file that the recording is read from, or that the list is printed to
-  (test/replacing.sh).
-- A failure, a signal or a power loss leaves no partial result, and no filter running.
+  (test/replacing.sh). A file that comes through a pipe, as from `cat`, can't be recognized, and
+  would be replaced.
+- A failure, a signal or a power loss leaves no partial result, and no filter running. But if a command
+  that pipes the recording in fails between two lines, that looks like the end, and the result is saved.
