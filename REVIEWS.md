@@ -44,3 +44,52 @@ exit code 0 and no warning. Below, `recording` is what examples/tremor.awk print
    a seam, if the signal is otherwise flat, with `--run-up 2 --overlap 3`. README.md warns of both. Is that enough?
 
 The open question in NOTES.md stands. `1 2 6 4` with `--repeats 3` is refused at line 4, so nothing is lost.
+
+## 2027-01-07, again, at 1a675ac
+**No bug found.** I looked where the review above didn't. Its six limits and the open question stand.
+
+### What I tried
+- Errors and delays put into system calls by `strace`: a full disk, bad reads, failed syncs and renames,
+  and no more processes, threads or pipes. The result was always the old one or the whole new one. A
+  thread that can't start gives exit code 102, and may leave the hidden file. Two errors that Linux
+  doesn't give hung the run: EINTR from a `waitid` that doesn't wait, and EIO from an eventfd.
+- 120 random recordings with a filter that hangs on every run that `--jobs 1` doesn't make. With 2, 3
+  and 8 jobs, each gave the same result, list and summary, and none waited for a hung filter.
+- 160 runs that were suspended and resumed 3,000 times in all, and 300 pipelines signaled as a group,
+  where the input ends as the signal comes. Filters that ignore signals or stop themselves.
+- A terminal: Ctrl-C, Ctrl-Z, Ctrl-D, and a filter that asks for a password. Ignored SIGCHLD, blocked
+  signals, no environment, one CPU, `ulimit -v`, and seamless as its own filter.
+- Arguments that look like options or aren't UTF-8, and odd paths for `--out`.
+- A day with every line twice (0.9 s at most), with 2,879 gaps, and with up to 65,536 jobs. A week with
+  a filter that never settles (23 s, 354 MB). slow/months.sh passes.
+
+### For the owner to decide
+Each follows your rules. Items 7 to 10 end with exit code 0 and no warning.
+
+7. **A filter that prints 0 while it warms up can lose a quake at an accepted seam, with the default
+   options.** This trigger prints 1 for a sample that's far above the mean of the last two minutes:
+
+       awk 'BEGIN { for (p = 0; p < 600000; p++)
+         print p, 50000 + int(800 * sin(p / 8)) + 20000 * (p >= 501200 && p < 501700) }' > quake
+       seamless -i quake -o out awk '{ s += $1 - w[NR % 12000]; w[NR % 12000] = $1
+         print (NR >= 12000 && $1 - s / 12000 > 5000) }'
+
+   An uncut run marks 500 samples, and so does `--run-up 12000`. This marks none, since both sides are
+   0 all through the overlap. Starts do the same. With `print (NR < 12000 ? 0 : int(s / 12000))`,
+   `--mirror` accepts both starts of `recording`, and each jumps from 0 to 50000 after 1,999 samples.
+   Unlike in items 1 and 6, the tolerance is 0 and the recording is never flat. Should README.md say that
+   `--run-up` has to cover such a warm-up? Should an overlap whose outputs never change be reported?
+8. **Options after the filter go to the filter.** If it ignores them, `seamless -o out ./filter --mirror`
+   mirrors nothing. With `-i recording` there and no standard input, as under cron, `out` is emptied.
+   README.md shows the order, and item 3's refusal of an empty recording would catch the worse case.
+9. **Nothing checks a filter across a gap.** Given `1 10\n3 30\n`, the filter
+   `sh -c 'cat > scratch; sleep 0.2; cat scratch'` gave 30 at both positions, since its runs share one
+   folder. `--jobs 1` gives 10 and 30. Likewise, a script that's replaced during the run filters the
+   later parts in the new way. Should README.md say that a filter has to be safe to run in parallel?
+10. **Two last lines that may lack a line feed can cost a sample.** `cat` joins `1 10\n2 20\n# the end`
+    and `3 30\n4 40\n` so that position 3 is in the comment, and it's listed as `gap 3 3`. And a filter
+    that's cut off in its last line but exits with 0 is believed: `head -c 2` turns `1 50000\n` into
+    `1 50`. Should those two lines need their line feeds too?
+11. **A stalled disk can be blamed on the filter.** With one write of the result held up for 3 s by
+    `strace`, `--timeout 2s cat` on a day's samples ends with exit code 3 and "it timed out". Without the
+    stall it passes. NOTES.md says that the limit goes by the clock. Should such a stall count?
