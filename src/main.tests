@@ -126,6 +126,36 @@ test "the result and the list match a plain model, for any number of jobs" (
   with_tool(() => expect_as_in_model(case, jobs))
 }
 
+// Prints 0 for the first `warm_up` samples, and copies the rest.
+fn warming_copy(warm_up: Int) -> u8 {
+  values = fed_values() catch _ { return 1 }
+  for index, value in values { Console.print("{if index < warm_up { 0 } else { value }}") }
+  0
+}
+
+test "no spike is lost to a warm-up that the longest run-up covers" (
+  seed: u16,
+  stretch: model.Small,
+  run_up: model.Small,
+  extra_overlap: model.Small,
+  extra_warm_up: model.Small,
+  jobs: model.Small,
+) with scenarios {
+  warm_up = run_up + 2 * extra_warm_up
+  var recording = "", uncut = "", rng = random.new(seed)
+  for position in 0..60 {
+    value = Int(rng.below(6) == 0)
+    recording.add("{position} {value}\n")
+    uncut.add("{position} {if position < warm_up { 0 } else { value }}\n")
+  }
+
+  lengths = "--stretch {3 * stretch} --overlap {1 + extra_overlap} --run-up {run_up}"
+  scenarios.run(main, autostart: false, other_programs: _ => warming_copy(warm_up), () => {
+    ran = run_command("-o out -j {jobs} {lengths} --max-run-up {warm_up} warm", input: recording)
+    expect ran.exit_code == 0 and read_file("out") == uncut
+  })
+}
+
 type Misbehavior = hang | exit_with_error | print_nothing
 
 // Like `moving_sum`, but misbehaves on any input that isn't one of the `needed`.

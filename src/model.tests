@@ -121,13 +121,17 @@ fn Case.filter_segment(self, first: Int, values: [Int], edit expected: Expected)
         previous = @run(values, -(run_up / 2), @overlap, edit expected)
       }
 
-      var worst = 0
+      var worst = 0, compared = List<Int>()
       for at in start..min(start + @overlap, values.size) {
-        if start > 0 or @mirror { worst = max(worst, (outputs[at] - previous[at]).abs()) }
+        if start > 0 or @mirror {
+          worst = max(worst, (outputs[at] - previous[at]).abs())
+          compared.push(outputs[at])
+        }
       }
 
-      if worst > @tolerance and run_up < longest {
-        run_up = min(2 * run_up, longest)
+      is_flat = compared.size >= 2 and compared.min() == compared.max()
+      if (worst > @tolerance or is_flat) and run_up < longest {
+        run_up = if worst > @tolerance { min(2 * run_up, longest) } else { longest }
         continue
       }
 

@@ -32,6 +32,11 @@ pub spec fn Attempt.is_settled(self, left: [Int], tolerance: Int) -> Bool {
   }
 }
 
+// Two or more samples are compared, and the outputs for them are all equal.
+pub spec fn is_flat(outputs: [Int], compared: Int) -> Bool {
+  2 <= compared <= outputs.size and every i in 0..compared { outputs[i] == outputs[0] }
+}
+
 // Compares `left` with the start of `right`. Two Ints may differ by more than an Int holds.
 fn largest_difference(left: [Int], right: [Int]) -> i128 {
   require left.size <= right.size

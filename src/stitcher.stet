@@ -2,7 +2,7 @@
 // once their seams are decided. Runs may finish in any order.
 import ./filter { FilterFailed }
 import ./recording { Block, Position }
-import ./seams { Attempt, Rules, Verdict, agree }
+import ./seams { Attempt, Rules, Verdict, agree, is_flat }
 import ./stretches { Feed, Length, Stretch }
 
 // A guess is a rerun that's started before the other side of its seam is final, so it may not be
@@ -257,6 +257,13 @@ pub fn Stitcher.next_piece(edit self) -> Piece? {
             and run.check_gave(attempt.check)
         }
     }
+  }
+
+  // A flat try is accepted only with the longest run-up.
+  claim if result is some(piece) and piece.seam is :accepted(run_up) | :accepted_start(run_up) {
+    spec stretch = (old @slots)[0].stretch
+    spec compared = if stretch.has_check() { stretch.check_size } else { (old @left).values.size }
+    run_up == stretch.longest_run_up or not is_flat(piece.block.values + @left.values, compared)
   }
 
   // The harm: a join that isn't flagged never makes the trace jump by more than the tolerance.
