@@ -25,6 +25,7 @@
 12. The result and the list are just what they would be if the skipped lines weren't in my recording,
     wherever a read happens to end.
 13. No filter is fed a value from a skipped line.
+14. A flat try is accepted only with the longest run-up.
 
 ## Other rules that a user would notice
 - A recording and a filter have just the text forms that README.md gives. Timestamps and miniSEED
@@ -36,13 +37,14 @@
 - A start's try and then its check run take turns in one of the `--jobs`. Each has its own `--timeout`.
   The next try only begins once they've disagreed.
 - A failed filter's message gives the positions of recorded samples only, and counts the mirrored ones.
-- Agreeing within the tolerance all through the overlap is enough to accept a seam.
+- Flat means exactly equal, whatever the tolerance. Only the try's own outputs count, and not those
+  of its neighbor or its check run.
 - An unsettled seam isn't blended. What's written is the result of the longest run-up.
 - Values have 64 bits, and positions at most 18 digits. Either may be negative.
 - A recording may have blank lines, lines that are `#` comments, tabs and CR LF. A line may have up
   to 256 KiB, counting its line feed. A longer one is refused as too long, even if it never gets one.
 - An empty recording gives an empty result. What's before the first sample or after the last is no gap.
-- The shortest run-up that agrees is the one that's kept. Only the run-up is widened.
+- The first try that's accepted is the one that's kept. Only the run-up is widened.
 - The seam after an unsettled one is judged like any other, against the run that was written.
 - With several jobs, a rerun may start before it's known to be needed. If it fails or times out, the
   run only fails once it turns out to be needed. If it isn't needed, it's stopped.

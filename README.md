@@ -53,7 +53,7 @@ the result. The overlap is the start of the next stretch, and is where the two a
 | Option | Default | Meaning |
 |-|-|-|
 | `--stretch` | 500000 | Samples that each process supplies |
-| `--run-up` | 10000 | The first run-up. It doubles for each rerun |
+| `--run-up` | 10000 | The first run-up. It doubles after a try that disagrees |
 | `--max-run-up` | 640000 | The longest run-up to try before a seam is flagged |
 | `--overlap` | 1000 | Samples compared at each seam |
 | `--tolerance` | 0 | The largest difference allowed in any of them |
@@ -78,6 +78,21 @@ Each running filter takes five open files. If the hard limit on those (`ulimit -
 Memory grows with `--jobs` and the lengths, and not with the recording. On four cores, three months
 at 100 Hz went through `cat` in 48 s and 142 MB (slow/months.sh).
 
+## Flat overlaps
+Many filters print a constant while they warm up, so agreeing on one shows nothing. A try is *flat*
+if two or more samples are compared, and its outputs for them are all equal. If a flat try agrees,
+the next goes straight to the longest run-up that the options and the recording allow. That one is
+accepted if it agrees, flat or not. A flat try that disagrees is doubled like any other. The same
+goes for starts with `--mirror`.
+
+**The cost** is one more run at each such seam, with the longest run-up. For a trigger that's mostly
+0, or a dead sensor, that's nearly every seam. With the defaults, the filter is then fed over three
+times as many samples, and far more with a short `--stretch`. To skip the first try, give `--run-up`
+and `--max-run-up` the same length.
+
+**The longest run-up has to cover the filter's warm-up.** If it doesn't, a flat seam or start is still
+accepted, and a quake just after it can be lost with no warning. With `--overlap 1`, no try is flat.
+
 ## Mirroring
 A *part* is all of the recording between two gaps or ends. `--mirror` continues each part both ways,
 by reflection in its first and last samples, so that no run-up or look-ahead is cut short:
@@ -88,7 +103,8 @@ Gaps still aren't filled, and only recorded samples have a result.
 
 Each part's start tries the same run-ups as a seam does. A try is compared with a *check run*, which
 has half of its run-up, over the part's first `--overlap` samples. The first try that agrees within
-`--tolerance` is written. If none does, the longest is written, and the list has a line such as:
+`--tolerance` is written, unless it's flat and a longer one is allowed. If the longest disagrees too,
+it's written, and the list has a line such as:
 
     unsettled-start 456000 difference 3 run-up 40000
 
@@ -151,6 +167,8 @@ A *run* is one filter process. A *piece* is one stretch's share of the result.
   with its check run within the tolerance, over the first `--overlap` samples or all of a shorter part.
   It's marked only if they don't, at the full `--max-run-up` (src/stretches.stet, src/stitcher.stet,
   src/pipeline.stet).
+- **A flat try is accepted only with the longest run-up,** at a seam or a start (src/seams.stet,
+  src/stitcher.stet).
 - **Every gap and every unsettled seam or start has its line** for the list, and there are no other
   lines. A gap's line gives just the positions that are missing (src/report.stet, src/pipeline.stet).
 
@@ -170,8 +188,9 @@ For seams and starts, what's proved is that two runs agree, and not that the fil
   with `--mirror` (test/mirror.sh, test/mirror_large.sh).
 - The difference that's listed is the last try's largest. Starts run in parallel within `--jobs`, and
   the run fails if a start's try or its check run does.
-- The run-up starts and ends where the options or their defaults say, and doubles for each rerun
-  (test/run_ups.sh).
+- The run-up starts and ends where the options or their defaults say, and doubles after each try
+  that disagrees (test/run_ups.sh). After a flat one that agrees, it goes straight to the longest. A filter
+  that prints 0 while it warms up then gives what an uncut run does (test/flat.sh, src/main.tests).
 - Repeats change nothing in what's fed, the result, the list or the exit code, and the summary counts
   them. That's compared with the same recording without them, wherever a read ends, and tried on day
   files (test/repeats.sh).

@@ -24,7 +24,7 @@ data Options {
   result: cli.File,                   // where to save the filtered samples
   jobs: WorkerCount?,                 // the most filters run at once (default: one for each CPU)
   stretch: PositiveLength = 500_000,  // how much of the result each filter supplies
-  // the first run-up to try, which doubles for each rerun (default: 10000, or --max-run-up if less)
+  // the first run-up to try, which grows for each rerun (default: 10000, or --max-run-up if less)
   run_up: PositiveLength?,
   max_run_up: PositiveLength?,  // the longest run-up to try (default: 640000, or --run-up if more)
   overlap: PositiveLength = 1000,  // how much is compared after each seam

@@ -17,7 +17,7 @@ fn Attempt.reference(self, left: [Int]) -> [Int] {
 pub type Verdict =
   | accept(attempt: Size)
   | try_run_up(Length)
-  | flag(difference: i128)  // The last attempt is still this far off.
+  | flag(attempt: Size, difference: i128)  // The longest run-up is still this far off.
 
 pub spec fn agree(left: [Int], right: [Int], tolerance: Int) -> Bool {
   left.size <= right.size
@@ -37,6 +37,32 @@ pub spec fn is_flat(outputs: [Int], compared: Int) -> Bool {
   2 <= compared <= outputs.size and every i in 0..compared { outputs[i] == outputs[0] }
 }
 
+spec fn Attempt.is_flat(self, left: [Int]) -> Bool {
+  is_flat(@outputs, if @check.is_empty() { left.size } else { @check.size })
+}
+
+// Trying one run-up at a time leads to this one. It doubles after a try that disagrees, and goes
+// straight to the longest after a flat one that agrees.
+pub spec fn is_needed(
+  run_up: Int,
+  left: [Int],
+  longest: Int,
+  attempts: [Attempt],
+  rules: Rules,
+) -> Bool {
+  decreases max(run_up, 0)
+
+  run_up == min(rules.first_run_up, longest) or any earlier in attempts {
+    earlier.run_up < run_up
+      and is_needed(earlier.run_up, left, longest, attempts, rules)
+      and if earlier.is_settled(left, rules.tolerance) {
+        earlier.is_flat(left) and run_up == longest
+      } else {
+        run_up == min(2 * earlier.run_up, longest)
+      }
+  }
+}
+
 // Compares `left` with the start of `right`. Two Ints may differ by more than an Int holds.
 fn largest_difference(left: [Int], right: [Int]) -> i128 {
   require left.size <= right.size
@@ -54,34 +80,46 @@ fn largest_difference(left: [Int], right: [Int]) -> i128 {
 }
 
 // `left` is what the stretch before this one made of their overlap, and is empty if there's no
-// seam. The first attempt that agrees is the one accepted, so that extra attempts can't change the
-// result.
+// seam. The attempts may be in any order, and those that aren't needed can't change the result.
 pub fn judge(left: [Int], stretch: Stretch, attempts: [Attempt], rules: Rules) -> Verdict {
+  spec longest = stretch.longest_run_up
   require attempts.all(attempt => attempt.reference(left).size <= attempt.outputs.size)
   claim match result {
     :accept(chosen) => chosen < attempts.size
       and attempts[chosen].is_settled(left, rules.tolerance)
-      and every attempt in attempts[..chosen] { not attempt.is_settled(left, rules.tolerance) }
-    :try_run_up(run_up) => run_up <= stretch.longest_run_up
-      and if attempts.last() is some(last) { run_up > last.run_up }
-    :flag(difference) => difference > rules.tolerance
-      and attempts.last() is some(last)
-      and last.run_up >= stretch.longest_run_up
+      and (attempts[chosen].run_up == longest or not attempts[chosen].is_flat(left))
+      and is_needed(attempts[chosen].run_up, left, longest, attempts, rules)
+    :try_run_up(run_up) => run_up <= longest
+      and (every attempt in attempts { attempt.run_up != run_up })
+      and is_needed(run_up, left, longest, attempts, rules)
+    :flag(chosen, difference) => chosen < attempts.size
+      and difference > rules.tolerance
+      and not attempts[chosen].is_settled(left, rules.tolerance)
+      and attempts[chosen].run_up == longest
+      and is_needed(longest, left, longest, attempts, rules)
   }
 
-  claim (result is :accept(_))
-    == any attempt in attempts { attempt.is_settled(left, rules.tolerance) }
+  var run_up: Length = min(rules.first_run_up, stretch.longest_run_up)
+  while attempts.find_where(attempt => attempt.run_up == run_up) is some(index) {
+    invariant min(1, longest) <= run_up <= longest
+    invariant is_needed(run_up, left, longest, attempts, rules)
 
-  for index, attempt in attempts {
-    difference = largest_difference(attempt.reference(left), attempt.outputs)
-    if difference <= rules.tolerance { return :accept(index) }
+    (reference, outputs) = (attempts[index].reference(left), attempts[index].outputs[..])
+    difference = largest_difference(reference, outputs)
+    is_longest = run_up == stretch.longest_run_up
+    if difference > rules.tolerance {
+      if is_longest { return :flag(index, difference) }
+      run_up = min(2 * run_up, stretch.longest_run_up)
+    } else {
+      // Agreeing on a constant shows nothing, since many filters print one while they warm up.
+      if is_longest or not is_constant(outputs[..reference.size]) { return :accept(index) }
+      run_up = stretch.longest_run_up
+    }
   }
 
-  longest = stretch.longest_run_up
-  last = attempts.last() else return :try_run_up(min(rules.first_run_up, longest))
-  if last.run_up >= longest {
-    return :flag(largest_difference(last.reference(left), last.outputs))
-  }
+  :try_run_up(run_up)
+}
 
-  :try_run_up(min(max(2 * last.run_up, 1), longest))
+fn is_constant(values: [Int]) -> Bool {
+  values.size >= 2 and values.all(value => value == values[0])
 }

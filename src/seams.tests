@@ -11,16 +11,19 @@ fn second_stretch() -> Stretch {
 }
 
 fn judge_one(left: [Int], outputs: [Int]) -> Verdict {
-  judge(left, second_stretch(), [Attempt { run_up: 7, outputs }], rules)
+  judge(left, second_stretch(), [Attempt { run_up: 7, outputs }], Rules {
+    ..rules,
+    first_run_up: 7,
+  })
 }
 
 test "a difference of just the tolerance is accepted, and one more is flagged" {
   expect judge_one([5, 5], [6, 4, 99]) == :accept(0)
-  expect judge_one([5, 5], each([7, 5, 5], [5, 3, 5])) == :flag(2)
+  expect judge_one([5, 5], each([7, 5, 5], [5, 3, 5])) == :flag(0, 2)
 }
 
 test "the largest and the smallest value don't wrap around and agree" {
-  expect judge_one([Int.max_value()], [Int.min_value()]) == :flag(18_446_744_073_709_551_615)
+  expect judge_one([Int.max_value()], [Int.min_value()]) == :flag(0, 18_446_744_073_709_551_615)
 }
 
 test "the run-up doubles until it's the longest, and only then is the seam flagged" {
@@ -30,5 +33,25 @@ test "the run-up doubles until it's the longest, and only then is the seam flagg
   }
 
   expect attempts.map(attempt => attempt.run_up) == [2, 4, 7]
-  expect judge([0], second_stretch(), attempts, rules) == :flag(13)
+  expect judge([0], second_stretch(), attempts, rules) == :flag(2, 13)
+}
+
+test "only a flat try that agrees leads straight to the longest run-up" {
+  (left, outputs, verdict): (List<Int>, List<Int>, Verdict) = each(
+    ([5, 5], [5, 5, 9], :try_run_up(7)),
+    ([4, 6], [5, 5, 9], :try_run_up(7)),
+    ([5, 5], [5, 6, 6], :accept(0)),
+    ([5], [5, 5, 5], :accept(0)),
+    ([5, 5], [7, 7, 7], :try_run_up(4)),
+  )
+  expect judge(left, second_stretch(), [Attempt { run_up: 2, outputs }], rules) == verdict
+  expect judge([], second_stretch(), [Attempt { run_up: 2, outputs, check: left }], rules)
+    == verdict
+}
+
+test "an attempt that isn't needed is passed over, even if it agrees" {
+  attempts =
+    [(2, [5, 5]), (7, [9, 9]), (4, [5, 6])].map(((run_up, outputs)) => Attempt { run_up, outputs })
+  expect judge([5, 5], second_stretch(), attempts, rules) == :flag(1, 4)
+  expect judge([5, 7], second_stretch(), attempts, rules) == :accept(2)
 }

@@ -40,22 +40,25 @@ pub type Seam =
 // A stretch's part of the result.
 pub data Piece { block: Block, seam: Seam }
 
-type Activity = idle | running | failed(FilterFailed)
-
 type Slot {
   stretch: Stretch,
   attempts: List<Attempt> = [],
   // How the attempts compare with the neighbor's best so far. Only the first slot's is final.
   verdict: Verdict,
-  activity: Activity = :idle,
+  // The run-ups that have been started. When the neighbor changes, so may the one that's wanted.
+  started: List<Length> = [],
+  failures: Map<Length, FilterFailed> = Map(),
 }
   claim every attempt in @attempts { attempt.outputs.size == @stretch.kept().size() }
   claim every attempt in @attempts { attempt.check.size == @stretch.check_size }
   claim every attempt in @attempts { attempt.run_up <= @stretch.longest_run_up }
 
-// Returns the index of the attempt that agrees, or else of the latest, if there's any.
+// Returns the index of the attempt that would be written, or else of the latest, if there's any.
 fn Slot.best(self) -> Size? {
-  if @verdict is :accept(chosen) { chosen } else { Size.of(@attempts.size - 1) }
+  match @verdict {
+    :accept(chosen) | :flag(chosen, _) => chosen
+    :try_run_up(_) => Size.of(@attempts.size - 1)
+  }
 }
 
 // Returns what the best attempt made of the overlap with the next stretch.
@@ -117,7 +120,7 @@ pub fn Stitcher.start_job(edit self) -> Job? {
 
   (index, run_up) = try @find_job()
   edit slot = @slots[index]
-  slot.activity = :running
+  slot.started.push(run_up)
   is_guess = index > 0 and slot.stretch.has_seam() and not slot.attempts.is_empty()
   Job { stretch: slot.stretch, run_up, is_guess }
 }
@@ -125,7 +128,9 @@ pub fn Stitcher.start_job(edit self) -> Job? {
 // This is asked several times for each job, so its work mustn't depend on the lengths.
 fn Stitcher.find_job(self) -> (Size, Length)? {
   for index, slot in @slots {
-    if slot.verdict is :try_run_up(run_up) and slot.activity is :idle { return (index, run_up) }
+    if slot.verdict is :try_run_up(run_up) and not slot.started.has(run_up) {
+      return (index, run_up)
+    }
   }
 
   none
@@ -148,7 +153,6 @@ pub fn Stitcher.finish_job(edit self, job: Job, outputs: [Int], check_outputs: [
   check_run_up = job.check_feed()?.before else 0
   check = check_outputs[check_run_up..check_run_up + job.stretch.check_size]
   slot.attempts.push(Attempt { run_up: job.run_up, outputs: kept, check })
-  slot.activity = :idle
   @judge_from(index)
 }
 
@@ -172,19 +176,25 @@ pub fn Stitcher.fail_guess(edit self, job: Job, take failure: FilterFailed) {
   claim @stretches() == (old self).stretches()
 
   edit slot = @slots.first_where(each => each.stretch == job.stretch) else return
-  slot.activity = :failed(failure)
+  slot.failures[job.run_up] = failure
 }
 
 // Returns the failure of a guess that has turned out to be needed.
 pub fn Stitcher.blocking_failure(self) -> FilterFailed? {
-  claim if result is not none {
-    every attempt in @slots[0].attempts { not attempt.is_settled(@left.values, @rules.tolerance) }
+  claim if result is some(failure) {
+    spec slot = @slots[0]
+    any run_up: Length {
+      slot.failures.get(run_up) == failure
+        and seams.is_needed(
+          run_up, @left.values, slot.stretch.longest_run_up, slot.attempts, @rules,
+        )
+    }
   }
 
   slot = try @slots.first()
-  :failed(failure) = slot.activity else return none
+  if slot.failures.is_empty() { return none }
   verdict = seams.judge(@left.values, slot.stretch, slot.attempts, @rules)
-  if verdict is :try_run_up(_) { failure } else { none }
+  if verdict is :try_run_up(run_up) { slot.failures.get(run_up) } else { none }
 }
 
 // Removes the first stretch and returns its piece, unless it needs another run.
@@ -278,14 +288,13 @@ pub fn Stitcher.next_piece(edit self) -> Piece? {
     panic("a stretch doesn't follow the one before it")
   }
 
-  last = slot.attempts.size - 1
   (chosen, seam): (Size, Seam) = match seams.judge(@left.values, stretch, slot.attempts, @rules) {
     :try_run_up(_) => return none
     :accept(index) if stretch.has_check() => (index, :accepted_start(slot.attempts[index].run_up))
     :accept(index) => (index, :accepted(slot.attempts[index].run_up))
-    :flag(difference) if stretch.has_check() =>
-      (last, :unsettled_start(slot.attempts[last].run_up, difference))
-    :flag(difference) => (last, :unsettled(slot.attempts[last].run_up, difference))
+    :flag(index, difference) if stretch.has_check() =>
+      (index, :unsettled_start(slot.attempts[index].run_up, difference))
+    :flag(index, difference) => (index, :unsettled(slot.attempts[index].run_up, difference))
   }
 
   var values = @slots.remove(0).attempts[chosen].outputs

@@ -86,6 +86,29 @@ test "a guess that fails isn't retried, and only counts once it's known to be ne
   }
 }
 
+type GuessEnd = hangs | fails_early | agrees
+
+test "a guess at the wrong run-up doesn't hold up the right one, however it ends" {
+  // The third stretch's first try is flat, and agrees with just one of the second's two tries.
+  (first_try, rerun, guessed, needed) = each((8, 5, 4, 2), (5, 8, 2, 4))
+  var stitcher = with_stretches(3, size: 4, overlap: 2)
+  jobs = [stitcher.expect_job(0, 0), stitcher.expect_job(4, 1), stitcher.expect_job(8, 1)]
+  for index, value in [first_try, first_try, 8] { stitcher.answer(jobs[index], value) }
+
+  longest = stitcher.expect_job(4, 4)
+  guess = stitcher.expect_job(8, guessed)
+  match each(GuessEnd.all) {
+    :hangs => {}
+    :fails_early =>
+      stitcher.fail_guess(guess, FilterFailed { feed: guess.feed(), fault: :timed_out })
+    :agrees => stitcher.answer(guess, rerun)
+  }
+
+  stitcher.answer(longest, rerun)
+  expect stitcher.pieces().size == 2 and stitcher.blocking_failure() is none
+  _ = stitcher.expect_job(8, needed)
+}
+
 // This takes well under a second. Comparing every overlap again for each job takes minutes.
 test "many stretches with long overlaps can wait behind a slow one" {
   count = 4000
@@ -100,7 +123,7 @@ type Choice = Int where 0 <= it <= 7
 
 // Each step finishes one of the running jobs with a 0 or a 1, so that many seams change.
 test "the verdicts that are kept are never out of date" (steps: List<(Choice, Bool)>) {
-  var stitcher = with_stretches(6, size: 4)
+  var stitcher = with_stretches(6, size: 4, overlap: each(1, 2))
   var running = List<Job>()
   for (choice, is_one) in steps {
     while stitcher.start_job() is some(job) { running.push(job) }
