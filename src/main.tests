@@ -111,11 +111,6 @@ test "with --mirror, each start is judged, and is counted apart from the seams" 
     }
 
     expect read_file("short") == mirrored_sums
-
-    expect run_command("-o out --mirror sum 3", input: "") == CommandResult {
-      stderr: "seamless: 0 samples, 0 gaps, 0 seams accepted, 0 unsettled; "
-        + "0 starts accepted, 0 unsettled\n",
-    }
   })
 }
 
@@ -311,12 +306,28 @@ test "the help shows the defaults of both run-ups" with scenarios {
   })
 }
 
-test "the recording may be standard input, and may be empty" with scenarios {
+test "the recording may be standard input" with scenarios {
   with_tool(() => {
     expect run_command("-o out sum 1", input: "7 70\n").exit_code == 0
     expect read_file("out") == "7 70\n"
-    expect run_command("-o out sum 1", input: "").exit_code == 0
-    expect read_file("out") == ""
+  })
+}
+
+const no_samples = CommandResult {
+  exit_code: 2,
+  stderr: "seamless: the recording has no samples\n",
+}
+
+test "a recording with no samples is refused, and leaves the earlier result alone" with scenarios {
+  recording = each("", "# no data today\n\n", " \r\n#")
+  command = "-o out {each("", "-i empty ")}{each("", "--mirror ", "--repeats 5 ")}sum 1"
+  with_tool(() => {
+    write_file("empty", recording)
+    expect run_command(command, input: recording) == no_samples and read_file("out") is none
+
+    write_file("out", "1 7\n5 8\n")
+    expect run_command(command, input: recording) == no_samples
+    expect read_file("out") == "1 7\n5 8\n"
   })
 }
 

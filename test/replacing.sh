@@ -45,4 +45,14 @@ for reading in 'run -i in' 'run -i in.symbolic' 'run -i /dev/stdin < in' 'run -i
 done
 
 # Nothing is lost by sending everything to /dev/null.
-"$PROGRAM" -o /dev/null cat < /dev/null > /dev/null 2> err
+"$PROGRAM" -o /dev/null cat < original > /dev/null 2> err
+if "$PROGRAM" -o /dev/null cat < /dev/null > /dev/null 2> err; then exit 1; fi
+echo 'seamless: the recording has no samples' | diff - err
+
+# A command before the pipe that fails, and prints nothing, doesn't cost the earlier result.
+reset
+code=0
+cat missing.txt 2> /dev/null | "$PROGRAM" -o other cat 2> err || code=$?
+[ "$code" = 2 ]
+echo 'seamless: the recording has no samples' | diff - err
+echo earlier | diff - other
