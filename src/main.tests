@@ -376,7 +376,9 @@ test "wherever a recording is cut, and a read ends, only whole lines give values
   with_small_reads(read_size, () => {
     write_file("out", "earlier")
     ran = run_command("-o out --stretch 1 --overlap 1 sum 1", input: recording)
-    if last_word.starts_with("#") {
+    if recording.is_empty() {
+      expect ran == no_samples and read_file("out") == "earlier"
+    } else if last_word.starts_with("#") {
       expect ran.exit_code == 0 and read_file("out") == samples[..lines.size - 1].join("")
     } else {
       expect ran == cut_short_at(lines.size) and read_file("out") == "earlier"

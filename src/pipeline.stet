@@ -87,6 +87,9 @@ pub fn Pipeline.new(take source: Source, rules: Rules, workers: WorkerCount) -> 
 pub fn Pipeline.run(edit self, filter: Filter, save: fn([u8]) fails io.Error) -> Report {
   claim if succeeds { @is_complete() and result == @report }
 
+  // An empty result is never saved.
+  claim if succeeds { result.end is some(end) and @was_recorded(end - 1) }
+
   workers = @workers
   with Waiting = Queue<Batch>.new(workers),
       Finished = Queue<Outcome>.new(workers),
