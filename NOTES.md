@@ -32,7 +32,7 @@
   have to be converted first.
 - Gaps aren't filled. Without `--mirror`, only the gap is listed, and not the filter's fresh start
   after it or at the start of the recording.
-- With `--mirror`, the summary always counts starts, even if the recording is empty.
+- With `--mirror`, the summary always counts starts.
 - With `--repeats` above 0, the summary always counts the skipped lines, after any starts.
 - A start's try and then its check run take turns in one of the `--jobs`. Each has its own `--timeout`.
   The next try only begins once they've disagreed.
@@ -43,7 +43,7 @@
 - Values have 64 bits, and positions at most 18 digits. Either may be negative.
 - A recording may have blank lines, lines that are `#` comments, tabs and CR LF. A line may have up
   to 256 KiB, counting its line feed. A longer one is refused as too long, even if it never gets one.
-- An empty recording gives an empty result. What's before the first sample or after the last is no gap.
+- What's before the first sample or after the last is no gap.
 - The first try that's accepted is the one that's kept. Only the run-up is widened.
 - The seam after an unsettled one is judged like any other, against the run that was written.
 - With several jobs, a rerun may start before it's known to be needed. If it fails or times out, the

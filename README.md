@@ -38,6 +38,7 @@ At the start and after the gap, the filter has no run-up, so its result jumps to
   gap. The result looks the same.
   A last line with no line feed may have been cut short, so the recording is refused, unless that
   line is blank or a comment. A cut exactly between two lines can't be seen.
+  A recording with no samples is refused too, even if it has blank lines or comments.
 - **The filter** is any program that reads an integer on each line, and prints one for each. Its
   last line needs no line feed.
 - **The list** has `gap FIRST LAST` for missing positions, and `unsettled POSITION …` for a seam just
@@ -146,6 +147,7 @@ A *run* is one filter process. A *piece* is one stretch's share of the result.
   the value on its first line, and never a repeat's. No line steps back further than `--repeats`
   allows. No value is taken from a line that has no line feed (src/source.stet, src/recording.stet,
   src/recent.stet).
+- **The result is never empty** (src/pipeline.stet).
 - **No stretch reaches across a gap,** even with its run-up, overlap or look-ahead (src/stretches.stet).
 - **Lengths are as you asked.** Only a gap or an end of the recording can shorten a stretch, its
   overlap, its look-ahead or its longest run-up. With `--mirror`, nothing shortens the last two. The
@@ -203,4 +205,5 @@ For seams and starts, what's proved is that two runs agree, and not that the fil
   (test/replacing.sh). A file that comes through a pipe, as from `cat`, can't be recognized, and
   would be replaced.
 - A failure, a signal or a power loss leaves no partial result, and no filter running. But if a command
-  that pipes the recording in fails between two lines, that looks like the end, and the result is saved.
+  that pipes the recording in fails between two lines, after its first sample, that looks like the end,
+  and the result is saved.

@@ -1,6 +1,7 @@
 // Takes each stretch from the recording, through a filter process, to the result. One task owns all
 // the state, and hands runs to worker tasks that each tend one process at a time.
 import cores
+import error
 import io
 import queue { Queue, Request, Response }
 import tasks
@@ -138,7 +139,7 @@ fn run_guess(filter: Filter, batch: Batch) -> Outcome {
 }
 
 fn Pipeline.coordinate(edit self, save: fn([u8]) fails io.Error) {
-  claim if succeeds { @is_complete() }
+  claim if succeeds { @is_complete() and @report.end is not none }
 
   loop {
     @start_jobs()
@@ -162,6 +163,7 @@ fn Pipeline.coordinate(edit self, save: fn([u8]) fails io.Error) {
   }
 
   if @stitcher.stretch_count() > 0 { panic("a stretch is undecided, but needs no run") }
+  error.check(@report.end is not none, "the recording has no samples")
   @report.repeats_skipped = @source.repeats_skipped
   queue.close(waiting)
 }

@@ -50,9 +50,9 @@ if "$PROGRAM" -o /dev/null cat < /dev/null > /dev/null 2> err; then exit 1; fi
 echo 'seamless: the recording has no samples' | diff - err
 
 # A command before the pipe that fails, and prints nothing, doesn't cost the earlier result.
-reset
+cp filtered good
 code=0
-cat missing.txt 2> /dev/null | "$PROGRAM" -o other cat 2> err || code=$?
+cat missing.txt 2> /dev/null | "$PROGRAM" -o good cat 2> err || code=$?
 [ "$code" = 2 ]
 echo 'seamless: the recording has no samples' | diff - err
-echo earlier | diff - other
+cmp filtered good
