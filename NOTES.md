@@ -56,6 +56,8 @@
   passed on.
 - `--out` has to be a regular file or /dev/null, and can't be the recording or the file that the list
   is printed to. A recording that comes through a pipe can't be recognized.
+- If the recording has changed, that's reported in place of any other error but a filter's failure,
+  since a change can look like a bad line. It's only looked for once the run ends or fails.
 - `--out` is replaced all at once, at the end. After a signal other than SIGINT, SIGTERM or SIGHUP,
   a hidden temporary file may stay beside it until the next run.
 - `--timeout` goes by the clock, so it includes time for which the run is suspended.

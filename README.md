@@ -39,6 +39,9 @@ At the start and after the gap, the filter has no run-up, so its result jumps to
   A last line with no line feed may have been cut short, so the recording is refused, unless that
   line is blank or a comment. A cut exactly between two lines can't be seen.
   A recording with no samples is refused too, even if it has blank lines or comments.
+- **Copy a file that's still growing first.** If the recording is a regular file, and its size or
+  modification time changes before the last filter ends, the run fails. A change that keeps both size
+  and time can't be seen, and nor can one behind a pipe. Renaming another file over it does no harm.
 - **The filter** is any program that reads an integer on each line, and prints one for each. Its
   last line needs no line feed.
 - **The list** has `gap FIRST LAST` for missing positions, and `unsettled POSITION …` for a seam just
@@ -180,6 +183,8 @@ For seams and starts, what's proved is that two runs agree, and not that the fil
 - A filter prints exactly one integer for each sample, and exits with 0.
 - No filter is given more than its stretch's longest run-up.
 - A stretch with a seam starts where the last piece ended, and there's an overlap to compare.
+- A recording that's a regular file has the same size and time at the end as at the start
+  (test/changing.sh).
 - No stretch is left undecided at the end. The proof that no sample is left out relies on this.
 
 ## What's only tested

@@ -10,6 +10,7 @@ import sockets
 import system
 import tasks
 import ./filter { Filter, FilterFailed }
+import ./input { Input }
 import ./open_files
 import ./pipeline { Pipeline, WorkerCount }
 import ./recording { position_limit }
@@ -113,14 +114,22 @@ fn run(options: Options, read_size: ReadSize) -> Report {
 
   rules = Rules { first_run_up, tolerance: options.tolerance }
   check_replaceable(options.result.path(), options.recording?.path())
-  input = io.reader_or_stdin(options.recording?.path())
-  source = Source.new(input, read_size, lengths, options.repeats)
+  input = Input.open(options.recording?.path())
+  source = Source.new(input.reader(), read_size, lengths, options.repeats)
   workers = open_files.jobs_that_fit(options.jobs else cores.count())
   var pipeline = Pipeline.new(source, rules, workers)
 
   // The list is printed inside the save, so that no result appears whose list was lost.
   var report = Report.new()
-  io.save_with(options.result.path(), save => { report = pipeline.run(filter, save) })
+  io.save_with(options.result.path(), save => {
+    report = pipeline.run(filter, save) catch e {
+      // A recording that changes can seem to be damaged.
+      if e is not FilterFailed(_) { input.check_unchanged() }
+      fail e
+    }
+
+    input.check_unchanged()
+  })
 
   report
 }
