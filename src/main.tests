@@ -529,6 +529,47 @@ test "each line is kept, skipped or refused as in the model, wherever a read end
   })
 }
 
+type AnyLine = sample | comment | step_back | garbage | long_line
+
+type FewRepeats = Int where 0 <= it <= 2
+
+test "of any bad lines, the first is reported, wherever a read ends" (
+  good_count: model.Small,
+  later: List<AnyLine>,
+  is_cut_short: Bool,
+  repeats: FewRepeats,
+  excerpts: model.Small,
+  bytes_per_excerpt: FewBytes,
+) with scenarios {
+  var recording = "", refusals = List<CommandResult>()
+  for index, kind in List.filled(good_count, AnyLine.sample) + later.first_items(12) {
+    (line, problem): (Text, Str?) = match kind {
+      :sample => ("{index} 5", none)
+      :comment => ("#", none)
+      :step_back => ("-2 5", out_of_order)
+      :garbage => ("x y", "expected a position and a value, both integers of 64 bits")
+      :long_line => ("7".repeat(bytes_per_excerpt), "the line is far too long to be a sample")
+    }
+
+    recording.add("{line}\n")
+    if problem is some(message) { refusals.push(refused_at(index + 1, message)) }
+  }
+
+  if is_cut_short {
+    refusals.push(cut_short_at(recording.count("\n") + 1))
+    recording.add("99 5")
+  }
+
+  with_small_reads(ReadSize { excerpts, bytes_per_excerpt }, () => {
+    ran = run_command("-o out --repeats {repeats} sum 1", input: recording)
+    if refusals.first() is some(first) {
+      expect ran.exit_code == 2 and ran.stderr == first.stderr
+    } else {
+      expect ran.exit_code == 0
+    }
+  })
+}
+
 fn printing(output: Str, code: Int = 0) -> Script {
   Script { code, steps: [:read_to_end, :stdout(output)] }
 }
