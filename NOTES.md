@@ -26,6 +26,7 @@
     wherever a read happens to end.
 13. No filter is fed a value from a skipped line.
 14. A flat try is accepted only with the longest run-up.
+15. The bad line that's reported is the recording's first, wherever a read happens to end.
 
 ## Other rules that a user would notice
 - A recording and a filter have just the text forms that README.md gives. Timestamps and miniSEED

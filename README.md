@@ -201,7 +201,8 @@ For seams and starts, what's proved is that two runs agree, and not that the fil
 - Repeats change nothing in what's fed, the result, the list or the exit code, and the summary counts
   them. That's compared with the same recording without them, wherever a read ends, and tried on day
   files (test/repeats.sh).
-- A bad line is reported with its number, and before a last line that's cut short.
+- The recording's first bad line is the one that's reported, with its number, wherever a read ends
+  (src/main.tests, test/bad_lines.sh).
 - The result doesn't depend on `--jobs` or on timing, if the filter always gives the same answers.
   That includes a filter that fails or hangs on a rerun which turns out not to be needed, and one
   whose helpers end just after it does (test/helpers.sh). Nor does it depend on how many

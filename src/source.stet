@@ -179,7 +179,7 @@ fn Source.read_more(edit self) {
   }
 
   // Each excerpt is parsed as if it began the recording, so that several cores can do it. The few
-  // that step back into earlier ones are parsed again, in their turn.
+  // that step back into earlier ones, or have a bad line, are parsed again in their turn.
   repeats = @recent.repeats
   for done, alone in take cores.map(excerpts, excerpt => parse_alone(excerpt, repeats)) {
     invariant @lines == old @lines + lines_of(excerpts[..done])
@@ -187,23 +187,23 @@ fn Source.read_more(edit self) {
     @add(excerpts[done], alone)
   }
 
-  // The last line is checked after the others, so that an earlier bad one is what's reported.
+  // A line with no end in sight is checked last, so that an earlier bad one is what's reported.
   if excerpts.size < @read_size.excerpts {
-    recording.check_unfinished(@input.buffered(), @lines_read + 1)
+    line_number = @lines_read + 1
+    if @input.buffered().size >= @read_size.bytes_per_excerpt {
+      fail BadLine { line_number, problem: :too_long }
+    }
+
+    recording.check_unfinished(@input.buffered(), line_number)
     @cutter.end_recording()
   }
 }
 
-// Returns none if the excerpt can't be judged without the lines before it.
+// Returns none if a line seems bad. Only the earlier excerpts can tell which is the first that is.
 fn parse_alone(excerpt: Excerpt, repeats: Length) -> Parsed? {
-  claim if succeeds and result is some(parsed) {
-    parsed.stands_alone(repeats, excerpt.text.line_list())
-  }
+  claim if result is some(parsed) { parsed.stands_alone(repeats, excerpt.text.line_list()) }
 
-  excerpt.parse(Recent.new(repeats)) catch e {
-    if repeats == 0 { fail e }
-    return none
-  }
+  excerpt.parse(Recent.new(repeats)) catch _ { return none }
 }
 
 spec fn lines_of(excerpts: [Excerpt]) -> [List<u8>] {
@@ -237,7 +237,8 @@ fn Source.add(edit self, excerpt: Excerpt, take alone: Parsed?) {
   @lines = proof_only(@lines + lines)
 }
 
-// Returns none if no whole line is left. The rest of the input is then in its buffer.
+// Returns none if the next line doesn't end within an excerpt. The input's buffer then has an
+// excerpt's worth of it, or else all that's left.
 fn Source.read_excerpt(edit self) -> Excerpt? {
   claim @input.name == old @input.name and @input.end == old @input.end
 
@@ -250,20 +251,18 @@ fn Source.read_excerpt(edit self) -> Excerpt? {
         and if result is some(excerpt) {
           excerpt.text == contents[from..to] and is_between_lines(contents, to)
         } else {
-          from == to and @input.buffered() == contents[to..] and not contents[to..].has('\n')
+          from == to
+            and if @input.buffered().size < @read_size.bytes_per_excerpt {
+              @input.buffered() == contents[to..] and not contents[to..].has('\n')
+            }
         }
     }
   }
 
-  first_line = @lines_read + 1
   available = min(@input.fill(@read_size.bytes_per_excerpt), @read_size.bytes_per_excerpt)
-  line_feed = @input.buffered()[..available].find_last('\n') else {
-    if available < @read_size.bytes_per_excerpt { return none }
-    fail BadLine { line_number: first_line, problem: :too_long }
-  }
-
+  line_feed = @input.buffered()[..available].find_last('\n') else return none
   size = line_feed + 1
-  excerpt = Excerpt { first_line, text: @input.buffered()[..size] }
+  excerpt = Excerpt { first_line: @lines_read + 1, text: @input.buffered()[..size] }
   @input.skip(size)
   @lines_read += excerpt.text.count(byte => byte == '\n')
   excerpt
