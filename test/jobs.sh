@@ -1,0 +1,27 @@
+#!/bin/sh
+# With two things wrong, the exit code is that of -j 1, however many jobs there are.
+set -eu
+
+# The bad line is in the second read, which one job only makes once the first stretch is done.
+{ seq 1500000 | sed 's/$/ 5/'; echo 'x y'; } > in
+echo earlier > out
+
+# Takes the exit code and a part of the message, and then the filter.
+check() {
+  expected_code=$1
+  message=$2
+  shift 2
+  for jobs in 1 2 16; do
+    code=0
+    "$PROGRAM" -i in -o out -j "$jobs" "$@" 2> err || code=$?
+    if [ "$code" != "$expected_code" ] || ! grep -qF "$message" err; then
+      echo "-j $jobs $*: exit code $code: $(cat err)" >&2
+      exit 1
+    fi
+
+    echo earlier | diff - out >&2
+  done
+}
+
+check 3 'the filter failed on samples 1 to' sh -c 'sleep 1; false'
+check 2 'line 1500001 of the recording' cat
