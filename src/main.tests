@@ -650,6 +650,59 @@ test "a rerun that hangs isn't waited for if it wasn't needed" with scenarios {
   })
 }
 
+// Like `moving_sum`, but in the end fails on each of these inputs.
+fn failing_sum(inputs: [List<Int>]) -> u8 {
+  values = fed_values() catch _ { return 1 }
+  code = print_sums(values)
+  if inputs.has(values) { 7 } else { code }
+}
+
+test "whatever goes wrong, in any mix, the run ends as it does with one job" (
+  case: Case,
+  failing_runs: List<u8>,
+  bad_line_at: u8?,
+  is_list_closed: Bool,
+  jobs: model.Small,
+  excerpts: FewExcerpts,
+  bytes_per_excerpt: FewBytes,
+) with scenarios {
+  feeds = case.expected().feeds
+  failing = failing_runs.first_items(2).map(run => feeds[run % feeds.size])
+  var lines = case.recording().lines().map(line => "{line}\n")
+  if bad_line_at is some(at) { lines.insert(lines.size - at % lines.size, "x y\n") }
+  scenarios.run(
+    () => main_reading(ReadSize { excerpts, bytes_per_excerpt }),
+    autostart: false,
+    other_programs: _ => failing_sum(failing),
+    () => {
+      write_file("in", lines.join(""))
+      endings = [1, 1 + jobs].map(count => {
+        process = start_command("-i in -o out{count} -j {count} {case.arguments()}")
+        if is_list_closed { process.close_output() }
+        exit_code = process.wait_for_exit(1h) else panic("the run didn't end")
+        ended = CommandResult { exit_code, stdout: process.stdout(), stderr: process.stderr() }
+        (ended, read_file("out{count}"))
+      })
+
+      expect endings[1] == endings[0]
+    },
+  )
+}
+
+test "a failure that one job would meet doesn't wait for more of the recording" with scenarios {
+  (jobs, sample) = (each(1, 2, 8), each(1, 3))
+  scenarios.run(
+    () => main_reading(ReadSize { excerpts: 1, bytes_per_excerpt: 4 }),
+    autostart: false,
+    other_programs: _ => failing_sum([[sample]]),
+    () => {
+      process = start_command("-o out -j {jobs} sum 1")
+      process.type_text("1 1\n3 3\n5 5\n")
+      expect process.wait_for_exit(5s) == 3
+    },
+  )
+}
+
 // Like `moving_sum`, but fails or hangs if it's fed just `count` samples of 7.
 fn balking_sum(count: Int, hangs: Bool) -> u8 {
   values = fed_values() catch _ { return 1 }

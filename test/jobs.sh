@@ -25,3 +25,7 @@ check() {
 
 check 3 'the filter failed on samples 1 to' sh -c 'sleep 1; false'
 check 2 'line 1500001 of the recording' cat
+
+# The first gap can't be listed, which one job finds before it gets to the sample that fails.
+printf '1 1\n3 3\n5 5\n' > in
+check 2 'standard output' sh -c 'read -r v; [ "$v" != 5 ] && sleep 0.3 && echo "$v"' > /dev/full
