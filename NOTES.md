@@ -12,7 +12,7 @@
 2. A seam is accepted only when both sides agree within my tolerance. Every other seam is flagged.
 3. No stretch ever reaches across a gap in my recording, and every real gap is listed.
 4. A seam is flagged only after the longest run-up that I allow has been tried.
-5. I get the same result however many jobs I ask for, and whichever filter finishes first.
+5. I get the same result and exit code however many jobs I ask for, and whichever filter finishes first.
 6. A run that fails or is stopped leaves no partial result, and no filter still running.
 7. A value is never taken from a line of my recording that has no line feed, wherever a read happens
    to end.
@@ -49,6 +49,10 @@
 - The seam after an unsettled one is judged like any other, against the run that was written.
 - With several jobs, a rerun may start before it's known to be needed. If it fails or times out, the
   run only fails once it turns out to be needed. If it isn't needed, it's stopped.
+- A filter's failure, or a bad line, only ends the run once the stretches before it are written, as
+  with one job. So an earlier filter that hangs holds it up, unless there's a `--timeout`.
+- The recording is read up to 8 MiB at a time. A bad line comes before the failure of any filter
+  whose stretch needs the read that it's in.
 - How many filters the limit on open files has room for is worked out once, at the start, and isn't
   reported. It leaves out the files that are open by then, and two for each CPU. One filter is always
   tried. Without /proc, `--jobs` is taken as it is.

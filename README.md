@@ -48,6 +48,7 @@ At the start and after the gap, the filter has no run-up, so its result jumps to
   before that position. With `--mirror`, it has `unsettled-start POSITION …` for a start there.
 - **The exit code** is 0 if nothing is unsettled, and 1 if the result has unsettled seams or starts. It's
   2 for a bad option, recording or file, and 3 if the filter failed. Those two leave no partial result.
+  If several things are wrong, it's the one that `--jobs 1` would meet first.
 
 Each filter process is fed the samples below, as far as there's no gap. Only the stretch goes into
 the result. The overlap is the start of the next stretch, and is where the two are compared.
@@ -203,8 +204,8 @@ For seams and starts, what's proved is that two runs agree, and not that the fil
   files (test/repeats.sh).
 - The recording's first bad line is the one that's reported, with its number, wherever a read ends
   (src/main.tests, test/bad_lines.sh).
-- The result doesn't depend on `--jobs` or on timing, if the filter always gives the same answers.
-  That includes a filter that fails or hangs on a rerun which turns out not to be needed, and one
+- The result and the exit code don't depend on `--jobs` or on timing, if the filter always gives the same
+  answers. That includes runs with several things wrong at once (test/jobs.sh), a filter that fails or hangs on a rerun which turns out not to be needed, and one
   whose helpers end just after it does (test/helpers.sh). Nor does it depend on how many
   filters the limit on open files has room for (test/open_files.sh).
 - The result never replaces the file that the recording is read from, or that the list is printed to

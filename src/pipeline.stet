@@ -24,7 +24,7 @@ const samples_per_part = 1 << 14
 // A job with the samples to feed the filter, and those for its check run if it has one.
 data Batch { job: Job, values: List<Int>, check_values: List<Int> = [] }
 
-type Outcome = printed(Run) | guess_failed(Job, FilterFailed) | not_needed
+type Outcome = printed(Run) | failed(Job, FilterFailed) | not_needed
 
 shared port Waiting = Queue<Batch> { handle }
 shared port Finished = Queue<Outcome> { handle }
@@ -32,19 +32,28 @@ shared port Finished = Queue<Outcome> { handle }
 fn waiting(take request: Request<Batch>) -> Response<Batch> { Waiting.handle(request) }
 fn finished(take request: Request<Outcome>) -> Response<Outcome> { Finished.handle(request) }
 
-// Tells the workers how far the result has got, so that they can stop runs that it has passed.
-shared port Progress = ResultEnd { advance, has_passed }
+// Tells the workers how far the result has got, so that they can stop runs that it has passed. They
+// in turn say when a run that's needed has failed, so that the recording isn't waited for.
+shared port Progress = Status { advance, has_passed, doom, is_doomed }
 
-type ResultEnd { position: Int = -position_limit }
+type Status { result_end: Int = -position_limit, has_failed: Bool = false }
 
 const advanced = tasks.Notify.new()
+const doomed = tasks.Notify.new()
 
-fn ResultEnd.advance(edit self, position: Int) {
-  @position = position
+fn Status.advance(edit self, position: Int) {
+  @result_end = position
   advanced.wake_all()
 }
 
-fn ResultEnd.has_passed(self, job: Job) -> Bool { job.stretch.own.end <= @position }
+fn Status.has_passed(self, job: Job) -> Bool { job.stretch.own.end <= @result_end }
+
+fn Status.doom(edit self) {
+  @has_failed = true
+  doomed.wake_all()
+}
+
+fn Status.is_doomed(self) -> Bool { @has_failed }
 
 pub type Pipeline {
   source: Source,
@@ -84,7 +93,7 @@ pub fn Pipeline.new(take source: Source, rules: Rules, workers: WorkerCount) -> 
 }
 
 // Passes the result to `save`, and prints the list of gaps and of unsettled seams and starts as it
-// finds them. The first failure of a run that's needed stops every filter.
+// finds them. It fails with the error that one worker would meet first, which stops every filter.
 pub fn Pipeline.run(edit self, filter: Filter, save: fn([u8]) fails io.Error) -> Report {
   claim if succeeds { @is_complete() and result == @report }
 
@@ -94,7 +103,7 @@ pub fn Pipeline.run(edit self, filter: Filter, save: fn([u8]) fails io.Error) ->
   workers = @workers
   with Waiting = Queue<Batch>.new(workers),
       Finished = Queue<Outcome>.new(workers),
-      Progress = ResultEnd {} {
+      Progress = Status {} {
     _ = tasks.all(() => @coordinate(save), () => tasks.each_index(workers, _ => work(filter)))
   }
 
@@ -103,12 +112,7 @@ pub fn Pipeline.run(edit self, filter: Filter, save: fn([u8]) fails io.Error) ->
 
 fn work(filter: Filter) {
   while queue.pop(waiting) is :ok(batch) {
-    outcome = if batch.job.is_guess {
-      run_guess(filter, batch)
-    } else {
-      Outcome.printed(run_batch(filter, batch))
-    }
-
+    outcome = if batch.job.is_guess { run_guess(filter, batch) } else { run_needed(filter, batch) }
     if not queue.put(finished, outcome) { fail NoAnswer {} }
   }
 }
@@ -119,6 +123,15 @@ fn run_batch(filter: Filter, batch: Batch) -> Run {
   var run = Run { job, outputs: filter.run(job.feed(), batch.values), check_outputs: [] }
   if job.check_feed() is some(feed) { run.check_outputs = filter.run(feed, batch.check_values) }
   run
+}
+
+fn run_needed(filter: Filter, batch: Batch) -> Outcome {
+  run = run_batch(filter, batch) catch FilterFailed(failure) {
+    Progress.doom()
+    return :failed(batch.job, failure)
+  }
+
+  :printed(run)
 }
 
 // Stops the filter if the stretch's piece is given out without this run.
@@ -132,7 +145,7 @@ fn run_guess(filter: Filter, batch: Batch) -> Outcome {
   ) catch e {
     if Progress.has_passed(job) { return :not_needed }
     FilterFailed(failure) = e else fail e
-    return :guess_failed(job, failure)
+    return :failed(job, failure)
   }
 
   :printed(run)
@@ -143,29 +156,43 @@ fn Pipeline.coordinate(edit self, save: fn([u8]) fails io.Error) {
 
   loop {
     @start_jobs()
-    if @next_piece() is some((piece, findings)) {
-      Progress.advance(piece.block.end())
-      if not findings.is_empty() { io.write_stdout(findings) }
-      for part in format(piece.block) { save(part) }
-    } else if @stitcher.blocking_failure() is some(failure) {
-      fail failure
-    } else if @jobs_out > 0 {
-      :ok(outcome) = queue.pop(finished) else fail NoAnswer {}
-      @jobs_out -= 1
-      match outcome {
-        :printed(run) => @stitcher.finish_job(run.job, run.outputs, run.check_outputs)
-        :guess_failed(job, failure) => @stitcher.fail_guess(job, failure)
-        :not_needed => {}
-      }
-    } else {
-      break
+    @add_stretches() catch e {
+      // One worker would have finished the earlier stretches by now, so their errors come first.
+      while @step(save) { @start_jobs() }
+      fail e
     }
+
+    if not @step(save) { break }
   }
 
   if @stitcher.stretch_count() > 0 { panic("a stretch is undecided, but needs no run") }
   error.check(@report.end is not none, "the recording has no samples")
   @report.repeats_skipped = @source.repeats_skipped
   queue.close(waiting)
+}
+
+// Saves the next piece, or else waits for a job. Returns false if there's neither.
+fn Pipeline.step(edit self, save: fn([u8]) fails io.Error) -> Bool {
+  claim if succeeds and not result { self == old self and @jobs_out <= 0 }
+
+  if @next_piece() is some((piece, findings)) {
+    Progress.advance(piece.block.end())
+    if not findings.is_empty() { io.write_stdout(findings) }
+    for part in format(piece.block) { save(part) }
+    return true
+  }
+
+  if @stitcher.blocking_failure() is some(failure) { fail failure }
+  if @jobs_out <= 0 { return false }
+  :ok(outcome) = queue.pop(finished) else fail NoAnswer {}
+  @jobs_out -= 1
+  match outcome {
+    :printed(run) => @stitcher.finish_job(run.job, run.outputs, run.check_outputs)
+    :failed(job, failure) => @stitcher.fail_job(job, failure)
+    :not_needed => {}
+  }
+
+  true
 }
 
 // Returns the next piece of the result if it's ready, and the list's lines about it.
@@ -213,24 +240,31 @@ fn Pipeline.next_piece(edit self) -> (Piece, Text)? {
   (piece, findings)
 }
 
-// Gives each idle worker a job. Reruns come first, and more is read only when none is needed.
+// Gives each idle worker a job, as far as the stretches that have been cut need any.
 fn Pipeline.start_jobs(edit self) {
+  while @jobs_out < @workers and @stitcher.start_job() is some(job) {
+    if not queue.put(waiting, @batch_for(job)) { fail NoAnswer {} }
+    @jobs_out += 1
+  }
+}
+
+// Reads on for the workers that are still idle. Fails with NoAnswer once a needed run has failed.
+fn Pipeline.add_stretches(edit self) {
   claim @report == old @report
   claim if succeeds {
     @jobs_out > 0 or @stitcher.stretch_count() > 0 or @source.cutter.is_finished()
   }
 
-  while @jobs_out < @workers {
-    if @stitcher.start_job() is some(job) {
-      if not queue.put(waiting, @batch_for(job)) { fail NoAnswer {} }
-      @jobs_out += 1
-      continue
-    }
+  while @jobs_out < @workers and @stitcher.stretch_count() < stretches_per_worker * @workers {
+    if Progress.is_doomed() { fail NoAnswer {} }
+    next = tasks.cancel_when(
+      () => @source.next_stretch(),
+      () => { _ = doomed.wait_until(forever, () => Progress.is_doomed()) },
+    )
 
-    if @stitcher.stretch_count() >= stretches_per_worker * @workers { return }
-    stretch = @source.next_stretch() else return
-    @stitcher.add(stretch)
+    @stitcher.add(next else return)
     @source.forget_before(@stitcher.earliest_needed() else panic("a stretch was just added"))
+    @start_jobs()
   }
 }
 

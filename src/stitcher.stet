@@ -169,17 +169,16 @@ fn Stitcher.judge_from(edit self, first: Size) {
   }
 }
 
-// Keeps the failure of a guess until it's known whether that run was needed. If it ended the run
-// at once, a recording that one job can filter might fail with more.
-pub fn Stitcher.fail_guess(edit self, job: Job, take failure: FilterFailed) {
-  require job.is_guess
+// Keeps a failure until the stretches before it are given out, and the run is known to be needed.
+// If it ended the run at once, how that ends would depend on the number of jobs.
+pub fn Stitcher.fail_job(edit self, job: Job, take failure: FilterFailed) {
   claim @stretches() == (old self).stretches()
 
   edit slot = @slots.first_where(each => each.stretch == job.stretch) else return
   slot.failures[job.run_up] = failure
 }
 
-// Returns the failure of a guess that has turned out to be needed.
+// Returns the failure of a run that the next piece needs.
 pub fn Stitcher.blocking_failure(self) -> FilterFailed? {
   claim if result is some(failure) {
     spec slot = @slots[0]

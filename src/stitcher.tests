@@ -74,7 +74,7 @@ test "a guess that fails isn't retried, and only counts once it's known to be ne
   expect guess.is_guess and not rerun.is_guess and not jobs.any(job => job.is_guess)
 
   failure = FilterFailed { feed: guess.feed(), fault: :timed_out }
-  stitcher.fail_guess(guess, failure)
+  stitcher.fail_job(guess, failure)
   expect stitcher.blocking_failure() is none and stitcher.start_job() is none
 
   stitcher.answer(rerun, 5)
@@ -99,8 +99,7 @@ test "a guess at the wrong run-up doesn't hold up the right one, however it ends
   guess = stitcher.expect_job(8, guessed)
   match each(GuessEnd.all) {
     :hangs => {}
-    :fails_early =>
-      stitcher.fail_guess(guess, FilterFailed { feed: guess.feed(), fault: :timed_out })
+    :fails_early => stitcher.fail_job(guess, FilterFailed { feed: guess.feed(), fault: :timed_out })
     :agrees => stitcher.answer(guess, rerun)
   }
 
