@@ -1,12 +1,5 @@
 # Notes
 
-## Open question
-- **What should `--repeats` do with a line that steps back to a position which no earlier line has?**
-  That's one in a gap, or before the first sample, such as the 4 in `1 2 6 4` with `--repeats 3`. The
-  ticket's range makes it a repeat. But it's the only line for its position, so skipping it would lose
-  a recorded sample and list it as missing, against rules 1 and 3. So it's refused, as it is without
-  `--repeats`. If your files have such lines, should they be dropped, or put in their place?
-
 ## Rules that must always hold
 1. Every sample that I recorded has exactly one filtered sample, at the same position.
 2. A seam is accepted only when both sides agree within my tolerance. Every other seam is flagged.

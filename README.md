@@ -43,7 +43,8 @@ At the start and after the gap, the filter has no run-up, so its result jumps to
   modification time changes before the last filter ends, the run fails. A change that keeps both size
   and time can't be seen, and nor can one behind a pipe. Renaming another file over it does no harm.
 - **The filter** is any program that reads an integer on each line, and prints one for each. Its
-  last line needs no line feed.
+  last line needs no line feed. It has to be safe to run in parallel: several copies run at once in
+  the same folder, so a fixed scratch file would mix up their samples, and that may not be noticed.
 - **The list** has `gap FIRST LAST` for missing positions, and `unsettled POSITION …` for a seam just
   before that position. With `--mirror`, it has `unsettled-start POSITION …` for a start there.
 - **The exit code** is 0 if nothing is unsettled, and 1 if the result has unsettled seams or starts. It's
