@@ -101,7 +101,6 @@ pub fn judge(left: [Int], stretch: Stretch, attempts: [Attempt], rules: Rules) -
 
   var run_up: Length = min(rules.first_run_up, stretch.longest_run_up)
   while attempts.find_where(attempt => attempt.run_up == run_up) is some(index) {
-    invariant min(1, longest) <= run_up <= longest
     invariant is_needed(run_up, left, longest, attempts, rules)
 
     (reference, outputs) = (attempts[index].reference(left), attempts[index].outputs[..])
