@@ -29,7 +29,7 @@
 - With `--mirror`, the summary always counts starts.
 - With `--repeats` above 0, the summary always counts the skipped lines, after any starts.
 - A start's try and then its check run take turns in one of the `--jobs`. Each has its own `--timeout`.
-  The next try only begins once they've disagreed.
+  The next try only begins once they've been compared.
 - A failed filter's message gives the positions of recorded samples only, and counts the mirrored ones.
 - Flat means exactly equal, whatever the tolerance. Only the try's own outputs count, and not those
   of its neighbor or its check run.

@@ -198,17 +198,19 @@ For seams and starts, what's proved is that two runs agree, and not that the fil
 - The difference that's listed is the last try's largest. Starts run in parallel within `--jobs`, and
   the run fails if a start's try or its check run does.
 - The run-up starts and ends where the options or their defaults say, and doubles after each try
-  that disagrees (test/run_ups.sh). After a flat one that agrees, it goes straight to the longest. A filter
-  that prints 0 while it warms up then gives what an uncut run does (test/flat.sh, src/main.tests).
+  that disagrees (test/run_ups.sh). After a flat one that agrees, it goes straight to the longest.
+  Where that covers the warm-up, filters that print 0 meanwhile are compared with an uncut run
+  (test/flat.sh, src/main.tests).
 - Repeats change nothing in what's fed, the result, the list or the exit code, and the summary counts
   them. That's compared with the same recording without them, wherever a read ends, and tried on day
   files (test/repeats.sh).
 - The recording's first bad line is the one that's reported, with its number, wherever a read ends
   (src/main.tests, test/bad_lines.sh).
-- The result and the exit code don't depend on `--jobs` or on timing, if the filter always gives the same
-  answers. That includes runs with several things wrong at once (test/jobs.sh), a filter that fails or hangs on a rerun which turns out not to be needed, and one
-  whose helpers end just after it does (test/helpers.sh). Nor does it depend on how many
-  filters the limit on open files has room for (test/open_files.sh).
+- The result and the exit code don't depend on `--jobs` or on timing, if the filter always gives the
+  same answers. That includes runs with several things wrong at once (test/jobs.sh), a filter that
+  fails or hangs on a rerun which turns out not to be needed, and one whose helpers end just after it
+  does (test/helpers.sh). Nor do they depend on how many filters the limit on open files has room for
+  (test/open_files.sh).
 - The result never replaces the file that the recording is read from, or that the list is printed to
   (test/replacing.sh). A file that comes through a pipe, as from `cat`, can't be recognized, and
   would be replaced.
