@@ -29,3 +29,16 @@ check 2 'line 1500001 of the recording' cat
 # The first gap can't be listed, which one job finds before it gets to the sample that fails.
 printf '1 1\n3 3\n5 5\n' > in
 check 2 'standard output' sh -c 'read -r v; [ "$v" != 5 ] && sleep 0.3 && echo "$v"' > /dev/full
+
+# The last filter fails first, but one job would stop at the one before it, and list just one gap.
+printf '1 1\n3 3\n5 5\n7 7\n' > in
+for jobs in 1 4; do
+  code=0
+  "$PROGRAM" -o none -j "$jobs" \
+    sh -c 'read -r v; case $v in 3) sleep 0.3;; 5) sleep 0.6; exit 7;; 7) exit 8;; esac; echo "$v"' \
+    < in > list 2> err || code=$?
+  [ "$code" = 3 ]
+  echo 'gap 2 2' | diff - list
+  grep -qF 'it exited with code 7' err
+  [ ! -e none ]
+done

@@ -32,6 +32,11 @@ check 1 '1 1\n2 10\n1 2\n2 20\n3 100\n3 200\n' 'unsettled-start 1 difference 11 
 check 2 '1 10\n2 20\n2 2' '' 'no line feed' --repeats 5 cat
 check 2 '1 10\n2 20\n2 20\n3 30\n' '' 'line 3 ' --repeats 0 cat
 
+# A step back into a gap repeats nothing.
+rm out
+check 2 '1 10\n2 20\n6 60\n4 40\n7 70\n' '' 'no earlier line has it' --repeats 3 cat
+[ ! -e out ]
+
 # Prints the positions from $1 to $2, with the value $3. Each line has 16 bytes.
 lines() { seq -f "%13.0f $3" "$1" "$2"; }
 

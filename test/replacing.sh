@@ -44,6 +44,14 @@ for reading in 'run -i in' 'run -i in.symbolic' 'run -i /dev/stdin < in' 'run -i
   done
 done
 
+printf '1 10\n2 20\n' > data
+code=0
+"$PROGRAM" -i data -o ./data cat > list 2> err || code=$?
+[ "$code" = 2 ]
+[ ! -s list ]
+grep -q 'which would be lost$' err
+printf '1 10\n2 20\n' | diff - data
+
 # Nothing is lost by sending everything to /dev/null.
 "$PROGRAM" -o /dev/null cat < original > /dev/null 2> err
 if "$PROGRAM" -o /dev/null cat < /dev/null > /dev/null 2> err; then exit 1; fi

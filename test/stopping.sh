@@ -76,6 +76,14 @@ expect_end 3
 expect_no_temporary_file
 rm fail
 
+# A filter that answers but doesn't end in time has failed.
+code=0
+printf '1 10\n2 20\n' | "$PROGRAM" -o results/late --timeout 1s sh -c 'cat; sleep 8' > list 2> err || code=$?
+[ "$code" = 3 ]
+[ ! -s list ]
+grep -qF 'it timed out' err
+expect_no_temporary_file
+
 # A filter that answers but leaves a process running has failed.
 : > pids
 "$PROGRAM" -i in -o results/out -j 1 sh -c 'sleep 60 & echo $! >> pids; cat' 2> err &
