@@ -166,7 +166,7 @@ A *run* is one filter process. A *piece* is one stretch's share of the result.
   2. They become the filter's input lines in order, and its output lines are read in order
      (src/filter.stet).
   3. A piece has one run's outputs for the piece's own positions (src/stitcher.stet).
-  4. Its text has each value beside its position (src/recording.stet, src/pipeline.stet).
+  4. Its text has each value beside its position (src/result_text.stet).
 - **Wherever two pieces touch, their seam is accepted or marked unsettled.** It's accepted only if
   their two runs agree within the tolerance all through the overlap. It's marked only if they don't,
   and the later one had its longest run-up (src/seams.stet, src/stitcher.stet, src/pipeline.stet).

@@ -1,14 +1,14 @@
 // Takes each stretch from the recording, through a filter process, to the result. One task owns all
 // the state, and hands runs to worker tasks that each tend one process at a time.
-import cores
 import error
 import io
 import queue { Queue, Request, Response }
 import tasks
 import ./filter { Filter, FilterFailed }
 import ./mirror
-import ./recording { Block, position_limit }
+import ./recording { position_limit }
 import ./report { Report }
+import ./result_text
 import ./seams { Rules }
 import ./source { Source }
 import ./stitcher { Job, Piece, Run, Stitcher }
@@ -18,8 +18,6 @@ pub type WorkerCount = Int where 1 <= it <= 65_536
 
 // Later stretches go ahead while an early one is rerun. This bounds how far, and so the memory.
 const stretches_per_worker = 4
-
-const samples_per_part = 1 << 14
 
 // A job with the samples to feed the filter, and those for its check run if it has one.
 data Batch { job: Job, values: List<Int>, check_values: List<Int> = [] }
@@ -178,7 +176,7 @@ fn Pipeline.step(edit self, save: fn([u8]) fails io.Error) -> Bool {
   if @next_piece() is some((piece, findings)) {
     Progress.advance(piece.block.end())
     if not findings.is_empty() { io.write_stdout(findings) }
-    for part in format(piece.block) { save(part) }
+    for chunk in result_text.chunks(piece.block) { save(chunk) }
     return true
   }
 
@@ -296,35 +294,4 @@ fn Pipeline.batch_for(self, job: Job) -> Batch {
   var batch = Batch { job, values: @source.samples_for(job.feed(), reach) }
   if job.check_feed() is some(feed) { batch.check_values = @source.samples_for(feed, reach) }
   batch
-}
-
-// Returns the block's lines, in parts that several cores have worked on.
-fn format(block: Block) -> List<List<u8>> {
-  claim result.flat_map(part => part) == block.written(0, block.values.size)
-
-  size = block.values.size
-  starts = List.filled_by(size.ceil_div(samples_per_part), part => part * samples_per_part)
-  parts = cores.map(starts, start => block.lines(start, min(start + samples_per_part, size)))
-  proof parts_join(block, parts)
-  parts
-}
-
-proof fn parts_join(block: Block, parts: [List<u8>]) {
-  spec size = block.values.size
-
-  require (parts.size - 1) * samples_per_part < size
-  require every i, part in parts {
-    part == block.written(i * samples_per_part, min((i + 1) * samples_per_part, size))
-  }
-
-  claim parts.flat_map(part => part) == block.written(0, min(parts.size * samples_per_part, size))
-
-  if parts.size > 0 {
-    parts_join(block, parts[..parts.size - 1])
-    recording.written_joins(
-      block,
-      (parts.size - 1) * samples_per_part,
-      min(parts.size * samples_per_part, size),
-    )
-  }
 }

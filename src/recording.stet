@@ -1,5 +1,5 @@
 // The text of a recording, which has a line such as "1200 -37" for each sample: its position, and
-// then its value. A result is written the same way.
+// then its value.
 part proofs/recording
 
 import ./recent { Recent }
@@ -226,40 +226,4 @@ fn parse_line(line: [u8], line_number: Int) -> (Position, Int)? {
   }
 
   (position, value)
-}
-
-// The result's lines for the samples from index `from` up to `to`.
-pub spec fn Block.written(self, from: Int, to: Int) -> [u8] {
-  range_list(from, to)
-    .flat_map(index => line_for(@start + index, @values.get(index) else 0) + ['\n'])
-}
-
-pub proof fn written_joins(block: Block, middle: Int, to: Int) {
-  require 0 <= middle <= to
-  claim block.written(0, to) == block.written(0, middle) + block.written(middle, to)
-
-  range_list_join(0, middle, to)
-}
-
-spec fn line_for(position: Int, value: Int) -> [u8] {
-  signed_decimal(position) + [' '] + signed_decimal(value)
-}
-
-pub proof fn a_written_line_reads_back(position: Int, value: Int) {
-  claim sample_on(line_for(position, value)) == (position, value)
-}
-
-// Returns the lines for the samples from index `from` up to `to`.
-pub fn Block.lines(self, from: Size, to: Size) -> List<u8> {
-  claim result == @written(from, to)
-
-  var lines = List<u8>()
-  for index in from..to {
-    lines.extend_number(@start + index, 10)
-    lines.push(' ')
-    lines.extend_number(@values[index], 10)
-    lines.push('\n')
-  }
-
-  lines
 }

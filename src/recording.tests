@@ -1,3 +1,4 @@
+import ./result_text
 import ./stretches { Span }
 
 fn parse_all(text: [u8]) -> List<Block> { parse_after([], text, repeats: 0).blocks }
@@ -8,7 +9,7 @@ fn parse_after(spans: [Span], text: [u8], repeats: Length) -> Parsed {
   Excerpt { first_line: 1, text }.parse(earlier)
 }
 
-fn all_lines(block: Block) -> List<u8> { block.lines(0, block.values.size) }
+fn all_lines(block: Block) -> List<u8> { result_text.chunks(block).flat_map(chunk => chunk) }
 
 test "a skipped position starts a new block" {
   expect parse_all("-1 5\n0 -6\n2 7\n")
