@@ -12,12 +12,13 @@ import tasks
 import ./filter { Filter, FilterFailed }
 import ./input { Input }
 import ./open_files
-import ./pipeline { Pipeline, WorkerCount }
+import ./pipeline { Pipeline }
 import ./recording { position_limit }
 import ./report { Report }
 import ./seams { Rules, Tolerance }
 import ./source { ReadSize, Source }
 import ./stretches { Length, Lengths, PositiveLength }
+import ./workers { WorkerCount }
 
 // Filters a long recording in overlapping stretches. Lengths are in samples.
 data Options {
@@ -116,8 +117,8 @@ fn run(options: Options, read_size: ReadSize) -> Report {
   check_replaceable(options.result.path(), options.recording?.path())
   input = Input.open(options.recording?.path())
   source = Source.new(input.reader(), read_size, lengths, options.repeats)
-  workers = open_files.jobs_that_fit(options.jobs else cores.count())
-  var pipeline = Pipeline.new(source, rules, workers)
+  worker_count = open_files.jobs_that_fit(options.jobs else cores.count())
+  var pipeline = Pipeline.new(source, rules, worker_count)
 
   // The list is printed inside the save, so that no result appears whose list was lost.
   var report = Report.new()

@@ -2,7 +2,7 @@
 import cores
 import io
 import unix { Process }
-import ./pipeline { WorkerCount }
+import ./workers { WorkerCount }
 
 // These are what Stet's runtime opens, and test/open_files.sh fails if it comes to need more. A
 // filter has two pipes, and three files that track its processes. Starting one briefly takes

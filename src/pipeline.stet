@@ -1,62 +1,26 @@
 // Takes each stretch from the recording, through a filter process, to the result. One task owns all
-// the state, and hands runs to worker tasks that each tend one process at a time.
+// the state, and hands jobs to the workers.
 import error
 import io
-import queue { Queue, Request, Response }
 import tasks
-import ./filter { Filter, FilterFailed }
+import ./filter { Filter }
 import ./mirror
 import ./recording { position_limit }
 import ./report { Report }
 import ./result_text
 import ./seams { Rules }
 import ./source { Source }
-import ./stitcher { Job, Piece, Run, Stitcher }
+import ./stitcher { Job, Piece, Stitcher }
 import ./stretches { Span }
-
-pub type WorkerCount = Int where 1 <= it <= 65_536
+import ./workers { Batch, Board, WorkerCount }
 
 // Later stretches go ahead while an early one is rerun. This bounds how far, and so the memory.
 const stretches_per_worker = 4
 
-// A job with the samples to feed the filter, and those for its check run if it has one.
-data Batch { job: Job, values: List<Int>, check_values: List<Int> = [] }
-
-type Outcome = printed(Run) | failed(Job, FilterFailed) | not_needed
-
-shared port Waiting = Queue<Batch> { handle }
-shared port Finished = Queue<Outcome> { handle }
-
-fn waiting(take request: Request<Batch>) -> Response<Batch> { Waiting.handle(request) }
-fn finished(take request: Request<Outcome>) -> Response<Outcome> { Finished.handle(request) }
-
-// Tells the workers how far the result has got, so that they can stop runs that it has passed. They
-// in turn say when a run that's needed has failed, so that the recording isn't waited for.
-shared port Progress = Status { advance, has_passed, doom, is_doomed }
-
-type Status { result_end: Int = -position_limit, has_failed: Bool = false }
-
-const advanced = tasks.Notify.new()
-const doomed = tasks.Notify.new()
-
-fn Status.advance(edit self, position: Int) {
-  @result_end = position
-  advanced.wake_all()
-}
-
-fn Status.has_passed(self, job: Job) -> Bool { job.stretch.own.end <= @result_end }
-
-fn Status.doom(edit self) {
-  @has_failed = true
-  doomed.wake_all()
-}
-
-fn Status.is_doomed(self) -> Bool { @has_failed }
-
 pub type Pipeline {
   source: Source,
   stitcher: Stitcher,
-  workers: WorkerCount,
+  worker_count: WorkerCount,
   jobs_out: Int = 0,
   report: Report = Report.new(),
 }
@@ -84,10 +48,10 @@ spec fn Pipeline.done_count(self) -> Int {
   @source.cutter.stretches.size - @stitcher.stretches().size
 }
 
-pub fn Pipeline.new(take source: Source, rules: Rules, workers: WorkerCount) -> Pipeline {
+pub fn Pipeline.new(take source: Source, rules: Rules, worker_count: WorkerCount) -> Pipeline {
   proved require source.is_new()
 
-  Pipeline { source, stitcher: Stitcher.new(rules), workers }
+  Pipeline { source, stitcher: Stitcher.new(rules), worker_count }
 }
 
 // Passes the result to `save`, and prints the list of gaps and of unsettled seams and starts as it
@@ -98,55 +62,12 @@ pub fn Pipeline.run(edit self, filter: Filter, save: fn([u8]) fails io.Error) ->
   // An empty result is never saved.
   claim if succeeds { result.end is some(end) and @was_recorded(end - 1) }
 
-  workers = @workers
-  with Waiting = Queue<Batch>.new(workers),
-      Finished = Queue<Outcome>.new(workers),
-      Progress = Status {} {
-    _ = tasks.all(() => @coordinate(save), () => tasks.each_index(workers, _ => work(filter)))
+  count = @worker_count
+  with Board = workers.BoardState.new(count) {
+    _ = tasks.all(() => @coordinate(save), () => workers.work_until_dismissed(count, filter))
   }
 
   @report
-}
-
-fn work(filter: Filter) {
-  while queue.pop(waiting) is :ok(batch) {
-    outcome = if batch.job.is_guess { run_guess(filter, batch) } else { run_needed(filter, batch) }
-    if not queue.put(finished, outcome) { fail NoAnswer {} }
-  }
-}
-
-// A check run follows its try, so that a worker never has two processes at once.
-fn run_batch(filter: Filter, batch: Batch) -> Run {
-  job = batch.job
-  var run = Run { job, outputs: filter.run(job.feed(), batch.values), check_outputs: [] }
-  if job.check_feed() is some(feed) { run.check_outputs = filter.run(feed, batch.check_values) }
-  run
-}
-
-fn run_needed(filter: Filter, batch: Batch) -> Outcome {
-  run = run_batch(filter, batch) catch FilterFailed(failure) {
-    Progress.doom()
-    return :failed(batch.job, failure)
-  }
-
-  :printed(run)
-}
-
-// Stops the filter if the stretch's piece is given out without this run.
-fn run_guess(filter: Filter, batch: Batch) -> Outcome {
-  job = batch.job
-  run = tasks.cancel_when(
-    () => run_batch(filter, batch),
-    () => {
-      _ = advanced.wait_until(forever, () => Progress.has_passed(job))
-    },
-  ) catch e {
-    if Progress.has_passed(job) { return :not_needed }
-    FilterFailed(failure) = e else fail e
-    return :failed(job, failure)
-  }
-
-  :printed(run)
 }
 
 fn Pipeline.coordinate(edit self, save: fn([u8]) fails io.Error) {
@@ -166,7 +87,7 @@ fn Pipeline.coordinate(edit self, save: fn([u8]) fails io.Error) {
   if @stitcher.stretch_count() > 0 { panic("a stretch is undecided, but needs no run") }
   error.check(@report.end is not none, "the recording has no samples")
   @report.repeats_skipped = @source.repeats_skipped
-  queue.close(waiting)
+  workers.dismiss()
 }
 
 // Saves the next piece, or else waits for a job. Returns false if there's neither.
@@ -174,7 +95,7 @@ fn Pipeline.step(edit self, save: fn([u8]) fails io.Error) -> Bool {
   claim if succeeds and not result { self == old self and @jobs_out <= 0 }
 
   if @next_piece() is some((piece, findings)) {
-    Progress.advance(piece.block.end())
+    Board.set_result_end(piece.block.end())
     if not findings.is_empty() { io.write_stdout(findings) }
     for chunk in result_text.chunks(piece.block) { save(chunk) }
     return true
@@ -182,7 +103,7 @@ fn Pipeline.step(edit self, save: fn([u8]) fails io.Error) -> Bool {
 
   if @stitcher.blocking_failure() is some(failure) { fail failure }
   if @jobs_out <= 0 { return false }
-  :ok(outcome) = queue.pop(finished) else fail NoAnswer {}
+  outcome = workers.next_outcome()
   @jobs_out -= 1
   match outcome {
     :printed(run) => @stitcher.finish_job(run.job, run.outputs, run.check_outputs)
@@ -240,8 +161,8 @@ fn Pipeline.next_piece(edit self) -> (Piece, Text)? {
 
 // Gives each idle worker a job, as far as the stretches that have been cut need any.
 fn Pipeline.start_jobs(edit self) {
-  while @jobs_out < @workers and @stitcher.start_job() is some(job) {
-    if not queue.put(waiting, @batch_for(job)) { fail NoAnswer {} }
+  while @jobs_out < @worker_count and @stitcher.start_job() is some(job) {
+    workers.give(@batch_for(job))
     @jobs_out += 1
   }
 }
@@ -253,12 +174,10 @@ fn Pipeline.add_stretches(edit self) {
     @jobs_out > 0 or @stitcher.stretch_count() > 0 or @source.cutter.is_finished()
   }
 
-  while @jobs_out < @workers and @stitcher.stretch_count() < stretches_per_worker * @workers {
-    if Progress.is_doomed() { fail NoAnswer {} }
-    next = tasks.cancel_when(
-      () => @source.next_stretch(),
-      () => { _ = doomed.wait_until(forever, () => Progress.is_doomed()) },
-    )
+  while @jobs_out < @worker_count
+      and @stitcher.stretch_count() < stretches_per_worker * @worker_count {
+    if Board.is_doomed() { fail NoAnswer {} }
+    next = tasks.cancel_when(() => @source.next_stretch(), workers.wait_until_doomed)
 
     @stitcher.add(next else return)
     @source.forget_before(@stitcher.earliest_needed() else panic("a stretch was just added"))
