@@ -122,16 +122,7 @@ fn run(options: Options, read_size: ReadSize) -> Report {
 
   // The list is printed inside the save, so that no result appears whose list was lost.
   var report = Report.new()
-  io.save_with(options.result.path(), save => {
-    report = pipeline.run(filter, save) catch e {
-      // A recording that changes can seem to be damaged.
-      if e is not FilterFailed(_) { input.check_unchanged() }
-      fail e
-    }
-
-    input.check_unchanged()
-  })
-
+  io.save_with(options.result.path(), save => { report = pipeline.run(input, filter, save) })
   report
 }
 

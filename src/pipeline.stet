@@ -3,9 +3,10 @@
 import error
 import io
 import tasks
-import ./filter { Filter }
+import ./filter { Filter, FilterFailed }
+import ./input { Input }
 import ./mirror
-import ./recording { position_limit }
+import ./recording { BadLine, position_limit }
 import ./report { Report }
 import ./result_text
 import ./seams { Rules }
@@ -16,6 +17,12 @@ import ./workers { Batch, Board, WorkerCount }
 
 // Later stretches go ahead while an early one is rerun. This bounds how far, and so the memory.
 const stretches_per_worker = 4
+
+// Why no more of the recording is read, though it hasn't ended.
+type ReadStop =
+  | bad_line(BadLine)
+  | unreadable(io.Error)
+  | doomed  // A stretch that's been cut needs a job that has failed.
 
 pub type Pipeline {
   source: Source,
@@ -54,9 +61,23 @@ pub fn Pipeline.new(take source: Source, rules: Rules, worker_count: WorkerCount
   Pipeline { source, stitcher: Stitcher.new(rules), worker_count }
 }
 
-// Passes the result to `save`, and prints the list of gaps and of unsettled seams and starts as it
-// finds them. It fails with the error that one worker would meet first, which stops every filter.
-pub fn Pipeline.run(edit self, filter: Filter, save: fn([u8]) fails io.Error) -> Report {
+// Passes the result to `save`, and prints the list as it goes. `input` is what the source reads.
+//
+// Whatever the number of workers, this fails with the error that one worker would meet first:
+//
+// 1. For each stretch in turn, the failure of a filter that it needs, and then any error in
+//    printing its lines or saving its piece.
+// 2. A bad line or a read error, since it comes after every stretch that could be cut.
+// 3. A recording with no samples.
+//
+// A recording that has changed takes the place of any of those but a filter's failure, since it can
+// seem to be damaged. Any error stops every filter.
+pub fn Pipeline.run(
+  edit self,
+  input: Input,
+  filter: Filter,
+  save: fn([u8]) fails io.Error,
+) -> Report {
   claim if succeeds { @is_complete() and result == @report }
 
   // An empty result is never saved.
@@ -64,45 +85,59 @@ pub fn Pipeline.run(edit self, filter: Filter, save: fn([u8]) fails io.Error) ->
 
   count = @worker_count
   with Board = workers.BoardState.new(count) {
-    _ = tasks.all(() => @coordinate(save), () => workers.work_until_dismissed(count, filter))
+    _ = tasks.all(
+      () => @coordinate(save),
+      () => workers.work_until_dismissed(count, filter),
+    ) catch e {
+      if e is not FilterFailed(_) { input.check_unchanged() }
+      fail e
+    }
   }
 
+  input.check_unchanged()
   @report
 }
 
 fn Pipeline.coordinate(edit self, save: fn([u8]) fails io.Error) {
   claim if succeeds { @is_complete() and @report.end is not none }
 
+  var read_stop: ReadStop? = none
   loop {
     @start_jobs()
-    @add_stretches() catch e {
-      // One worker would have finished the earlier stretches by now, so their errors come first.
-      while @step(save) { @start_jobs() }
-      fail e
-    }
+    if read_stop is none { read_stop = @add_stretches() }
 
-    if not @step(save) { break }
+    if @next_piece() is some((piece, list_lines)) {
+      write(piece, list_lines, save)
+    } else if @stitcher.blocking_failure() is some(failure) {
+      fail failure
+    } else if @jobs_out > 0 {
+      @take_outcome()
+    } else {
+      break
+    }
   }
 
   if @stitcher.stretch_count() > 0 { panic("a stretch is undecided, but needs no run") }
+  match read_stop {
+    none => {}
+    some(:bad_line(problem)) => fail problem
+    some(:unreadable(problem)) => fail problem
+    some(:doomed) => panic("a needed job failed, but every piece was written")
+  }
+
   error.check(@report.end is not none, "the recording has no samples")
   @report.repeats_skipped = @source.repeats_skipped
   workers.dismiss()
 }
 
-// Saves the next piece, or else waits for a job. Returns false if there's neither.
-fn Pipeline.step(edit self, save: fn([u8]) fails io.Error) -> Bool {
-  claim if succeeds and not result { self == old self and @jobs_out <= 0 }
+fn write(piece: Piece, list_lines: Str, save: fn([u8]) fails io.Error) {
+  Board.set_result_end(piece.block.end())
+  if not list_lines.is_empty() { io.write_stdout(list_lines) }
+  for chunk in result_text.chunks(piece.block) { save(chunk) }
+}
 
-  if @next_piece() is some((piece, findings)) {
-    Board.set_result_end(piece.block.end())
-    if not findings.is_empty() { io.write_stdout(findings) }
-    for chunk in result_text.chunks(piece.block) { save(chunk) }
-    return true
-  }
-
-  if @stitcher.blocking_failure() is some(failure) { fail failure }
-  if @jobs_out <= 0 { return false }
+// Waits for any job to end, and tells the stitcher how it did.
+fn Pipeline.take_outcome(edit self) {
   outcome = workers.next_outcome()
   @jobs_out -= 1
   match outcome {
@@ -110,8 +145,6 @@ fn Pipeline.step(edit self, save: fn([u8]) fails io.Error) -> Bool {
     :failed(job, failure) => @stitcher.fail_job(job, failure)
     :not_needed => {}
   }
-
-  true
 }
 
 // Returns the next piece of the result if it's ready, and the list's lines about it.
@@ -128,9 +161,9 @@ fn Pipeline.next_piece(edit self) -> (Piece, Text)? {
   }
 
   // The list gives the whole of any gap before the piece, and only a real one.
-  claim if result is some((piece, findings)) {
+  claim if result is some((piece, list_lines)) {
     spec first = old @report.end else piece.block.start
-    findings.bytes == report.gap_line(first, piece.block.start - 1) + report.seam_line(piece)
+    list_lines.bytes == report.gap_line(first, piece.block.start - 1) + report.seam_line(piece)
       and (every position in first..piece.block.start { not @was_recorded(position) })
       and (old @report.end is none or @was_recorded(first - 1))
   }
@@ -155,8 +188,8 @@ fn Pipeline.next_piece(edit self) -> (Piece, Text)? {
   }
 
   piece = try @stitcher.next_piece()
-  findings = @report.note(piece)
-  (piece, findings)
+  list_lines = @report.note(piece)
+  (piece, list_lines)
 }
 
 // Gives each idle worker a job, as far as the stretches that have been cut need any.
@@ -167,22 +200,33 @@ fn Pipeline.start_jobs(edit self) {
   }
 }
 
-// Reads on for the workers that are still idle. Fails with NoAnswer once a needed run has failed.
-fn Pipeline.add_stretches(edit self) {
+// Reads on for the workers that are still idle. If it returns a reason to stop, don't call it
+// again.
+fn Pipeline.add_stretches(edit self) -> ReadStop? {
   claim @report == old @report
-  claim if succeeds {
+  claim if succeeds and result is none {
     @jobs_out > 0 or @stitcher.stretch_count() > 0 or @source.cutter.is_finished()
   }
 
-  while @jobs_out < @worker_count
-      and @stitcher.stretch_count() < stretches_per_worker * @worker_count {
-    if Board.is_doomed() { fail NoAnswer {} }
-    next = tasks.cancel_when(() => @source.next_stretch(), workers.wait_until_doomed)
+  most_stretches = stretches_per_worker * @worker_count
+  while @jobs_out < @worker_count and @stitcher.stretch_count() < most_stretches {
+    if Board.is_doomed() { return :doomed }
 
-    @stitcher.add(next else return)
+    // A pipe that has stalled mustn't hold up a failure that's sure to end the run.
+    next = tasks.cancel_when(() => @source.next_stretch(), workers.wait_until_doomed) catch e {
+      return match e {
+        _ if Board.is_doomed() => :doomed
+        BadLine(problem) => :bad_line(problem)
+        io.Error(problem) => :unreadable(problem)
+      }
+    }
+
+    @stitcher.add(next else return none)
     @source.forget_before(@stitcher.earliest_needed() else panic("a stretch was just added"))
     @start_jobs()
   }
+
+  none
 }
 
 fn Pipeline.batch_for(self, job: Job) -> Batch {
