@@ -44,25 +44,25 @@ pub fn Case.arguments(self) -> Text {
   "{flag}{lengths} {run_ups} --tolerance {@tolerance} sum {@width * @width} {@ahead}"
 }
 
-// Returns the first position and the values of each part that has no gap.
-fn Case.segments(self) -> List<(Int, List<Int>)> {
-  var segments = List<(Int, List<Int>)>(), position = -5
+// Returns the first position and the values of each part.
+fn Case.parts(self) -> List<(Int, List<Int>)> {
+  var parts = List<(Int, List<Int>)>(), position = -5
   var rng = random.new(@seed)
   for _ in 0..10 * @tens_of_samples - rng.below(10) {
     missing = if rng.below(20) == 0 { 1 + rng.below(3) } else { 0 }
     position += 1 + missing
-    if segments.is_empty() or missing > 0 { segments.push((position, [])) }
+    if parts.is_empty() or missing > 0 { parts.push((position, [])) }
 
     // With so few values, the two sides of a seam often agree by chance, or differ by just one.
-    segments[segments.size - 1].1.push(rng.below(5) - 2)
+    parts[parts.size - 1].1.push(rng.below(5) - 2)
   }
 
-  segments
+  parts
 }
 
 pub fn Case.recording(self) -> Text {
   var text = ""
-  for (first, values) in @segments() {
+  for (first, values) in @parts() {
     for offset, value in values { text.add("{first + offset} {value}\n") }
   }
 
@@ -83,7 +83,7 @@ pub fn fate(earlier: [Int], position: Int, repeats: Int) -> Fate {
 pub fn Case.repeating(self, repeats: Int) -> (Text, Int) {
   var text = "", count = 0, earlier = List<Int>()
   var rng = random.new(@seed)
-  for (first, values) in @segments() {
+  for (first, values) in @parts() {
     for offset, value in values {
       text.add("{first + offset} {value}\n")
       earlier.push(first + offset)
@@ -101,16 +101,16 @@ pub fn Case.repeating(self, repeats: Int) -> (Text, Int) {
 
 pub fn Case.expected(self) -> Expected {
   var expected = Expected {}, previous_end: Int? = none
-  for (first, values) in @segments() {
+  for (first, values) in @parts() {
     if previous_end is some(end) { expected.list.add("gap {end} {first - 1}\n") }
     previous_end = first + values.size
-    @filter_segment(first, values, edit expected)
+    @filter_part(first, values, edit expected)
   }
 
   expected
 }
 
-fn Case.filter_segment(self, first: Int, values: [Int], edit expected: Expected) {
+fn Case.filter_part(self, first: Int, values: [Int], edit expected: Expected) {
   var previous = Map<Int, Int>()
   for start in 0..values.size by @stretch {
     longest = if @mirror { @max_run_up() } else { min(start, @max_run_up()) }

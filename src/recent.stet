@@ -8,7 +8,7 @@ pub type Recent {
   pub readonly repeats: Length,
   // The position just past the highest one.
   pub readonly end: Position = 1 - position_limit,
-  // The parts with no gap that reach `start()` or beyond, in order.
+  // The parts that reach `start()` or beyond, in order.
   parts: Deque<Span> = Deque(),
 }
   claim every part in @parts { part.start < part.end <= @end }

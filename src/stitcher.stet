@@ -37,7 +37,7 @@ pub type Seam =
   | accepted_start(run_up: Length)
   | unsettled_start(run_up: Length, difference: i128)
 
-// A stretch's part of the result.
+// A stretch's share of the result.
 pub data Piece { block: Block, seam: Seam }
 
 type Slot {

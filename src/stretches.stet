@@ -1,5 +1,5 @@
 // Cuts a recording into stretches. It sees only which positions were recorded, and not their
-// values.
+// values. A part is all of the recording between two gaps or ends, and each stretch is inside one.
 import ./recording { Position, position_limit }
 
 // A number of samples.
@@ -37,7 +37,7 @@ fn Lengths.reach_back(self) -> Length {
   if @mirror { max(@max_run_up, @look_ahead) } else { @max_run_up }
 }
 
-// How many of a segment's first samples it takes to mirror the longest run-up.
+// How many of a part's first samples it takes to mirror the longest run-up.
 fn Lengths.needed_to_mirror(self) -> Int {
   if @mirror { @max_run_up + 1 } else { 0 }
 }
@@ -94,36 +94,36 @@ fn Stretch.feed_between(self, from: Int, to: Int) -> Feed {
   Feed { before: recorded.start - from, recorded, after: to - recorded.end }
 }
 
-// Returns the stretch that begins at `start`. A segment is a part of the recording with no gap.
-fn cut(segment: Span, start: Position, lengths: Lengths) -> Stretch {
-  require segment.start <= start < segment.end
+// Returns the stretch that begins at `start`.
+fn cut(part: Span, start: Position, lengths: Lengths) -> Stretch {
+  require part.start <= start < part.end
   claim result.own.start == start
-  claim segment.start <= result.reach.start and result.reach.end <= segment.end
+  claim part.start <= result.reach.start and result.reach.end <= part.end
 
-  // The run-up and the overlap are shorter than was asked only where the segment ends.
-  claim result.longest_run_up == lengths.max_run_up or result.reach.start == segment.start
-  claim result.overlap.size() == lengths.overlap or result.overlap.end == segment.end
+  // The run-up and the overlap are shorter than was asked only where the part ends.
+  claim result.longest_run_up == lengths.max_run_up or result.reach.start == part.start
+  claim result.overlap.size() == lengths.overlap or result.overlap.end == part.end
 
-  // Each seam inside a segment has something to compare.
-  claim result.has_seam() == (start > segment.start)
-  claim (result.overlap.size() > 0) == (result.own.end < segment.end)
+  // Each seam inside a part has something to compare.
+  claim result.has_seam() == (start > part.start)
+  claim (result.overlap.size() > 0) == (result.own.end < part.end)
 
-  end = min(start + lengths.stretch, segment.end)
-  overlap_end = min(end + lengths.overlap, segment.end)
-  wanted_end = max(overlap_end + lengths.look_ahead, segment.start + lengths.needed_to_mirror())
+  end = min(start + lengths.stretch, part.end)
+  overlap_end = min(end + lengths.overlap, part.end)
+  wanted_end = max(overlap_end + lengths.look_ahead, part.start + lengths.needed_to_mirror())
   reach = Span {
-    start: max(start - lengths.reach_back(), segment.start),
-    end: min(wanted_end, segment.end),
+    start: max(start - lengths.reach_back(), part.start),
+    end: min(wanted_end, part.end),
   }
 
-  has_check = lengths.mirror and start == segment.start
+  has_check = lengths.mirror and start == part.start
   Stretch {
     own: Span { start, end },
     overlap: Span { start: end, end: overlap_end },
     reach,
     longest_run_up: if lengths.mirror { lengths.max_run_up } else { start - reach.start },
     look_ahead: if lengths.mirror { lengths.look_ahead } else { reach.end - overlap_end },
-    check_size: if has_check { min(lengths.overlap, segment.size()) } else { 0 },
+    check_size: if has_check { min(lengths.overlap, part.size()) } else { 0 },
   }
 }
 
@@ -131,14 +131,14 @@ fn cut(segment: Span, start: Position, lengths: Lengths) -> Stretch {
 // arrives at a time.
 pub type Cutter {
   pub readonly lengths: Lengths,
-  // The segments that still have samples to cut. The last one may grow.
-  segments: Deque<Span> = Deque(),
+  // The parts that still have samples to cut. The last one may grow.
+  parts: Deque<Span> = Deque(),
   // Every sample before this position is in a stretch.
   pub readonly cut_to: Position = 1 - position_limit,
   // The position just past the latest sample.
   pub readonly end: Position = 1 - position_limit,
   pub readonly has_ended: Bool = false,
-  // Every span that was added. Claims go by these, since segments are merged and then dropped.
+  // Every span that was added. Claims go by these, since parts are merged and then dropped.
   added: ProofOnly<List<Span>> = proof_only([]),
   // Every stretch that was cut.
   pub readonly stretches: ProofOnly<List<Stretch>> = proof_only([]),
@@ -152,7 +152,7 @@ pub type Cutter {
     stretch.has_seam() == not @is_missing(stretch.own.start - 1)
       and (stretch.overlap.size() > 0) == not @is_missing(stretch.own.end)
   }
-  // Each part has the length that was asked for, unless a gap or the recording's edge cuts it
+  // Each length is the one that was asked for, unless a gap or an end of the recording cuts it
   // short.
   claim every stretch in @stretches {
     @has_length(stretch.longest_run_up, @lengths.max_run_up, stretch.reach.start - 1)
@@ -169,7 +169,7 @@ pub type Cutter {
         and stretch.reach.end == stretch.overlap.end + stretch.look_ahead
     }
   }
-  // The reach has all that may be mirrored, unless it stops at a gap or the recording's edge.
+  // The reach has all that may be mirrored, unless it stops at a gap or an end of the recording.
   claim every stretch in @stretches {
     @has_length(
       stretch.own.start - stretch.reach.start,
@@ -180,7 +180,7 @@ pub type Cutter {
         or (stretch.reach.end >= stretch.overlap.end + stretch.look_ahead
           and stretch.reach.size() >= @lengths.needed_to_mirror()))
   }
-  // With mirroring, each segment's start is checked, over an overlap or else all of the segment.
+  // With mirroring, each part's start is checked, over an overlap or else all of the part.
   claim every stretch in @stretches {
     stretch.has_check() == (@lengths.mirror and not stretch.has_seam())
       and if stretch.has_check() {
@@ -200,19 +200,21 @@ pub type Cutter {
       earlier.own.end <= later.own.start and earlier.reach.start <= later.reach.start
     }
   }
-  // The segments have just the samples that are left.
+  // The parts have just the samples that are left.
   claim @cut_to <= @end and every span in @added { span.end <= @end }
-  claim every segment in @segments { @is_segment(segment) and @cut_to < segment.end }
-  claim every i in 0..@segments.size {
-    every j in i + 1..@segments.size { @segments[i].end < @segments[j].start }
+  claim every part in @parts {
+    @may_be_part(part) and part.start < part.end <= @end and @cut_to < part.end
+  }
+  claim every i in 0..@parts.size {
+    every j in i + 1..@parts.size { @parts[i].end < @parts[j].start }
   }
   claim every position: Int {
     if @is_uncut(position) {
-      any segment in @segments { segment.has(position) }
+      any part in @parts { part.has(position) }
     }
   }
-  // The last segment is kept for as long as it may grow.
-  claim @has_ended or @added.is_empty() or @segments.last()?.end == @end
+  // The last part is kept for as long as it may grow.
+  claim @has_ended or @added.is_empty() or @parts.last()?.end == @end
   claim every method { @lengths == old @lengths }
 
 pub spec fn Cutter.was_recorded(self, position: Int) -> Bool {
@@ -233,23 +235,16 @@ pub spec fn Cutter.is_finished(self) -> Bool {
   @has_ended and every position: Int { not @is_uncut(position) }
 }
 
-// `beyond` is the position that a longer part would take next.
+// `beyond` is the position that a greater length would take next.
 pub spec fn Cutter.has_length(self, length: Int, asked: Int, beyond: Int) -> Bool {
   length == asked or (length < asked and @is_missing(beyond))
 }
 
-// Nothing that's been read rules out that `span` is all of the recording between two gaps or ends.
+// Nothing that's been read rules out that `span` is a whole part.
 pub spec fn Cutter.may_be_part(self, span: Span) -> Bool {
   not @was_recorded(span.start - 1)
     and not @was_recorded(span.end)
     and every position in span.start..span.end { not @is_missing(position) }
-}
-
-spec fn Cutter.is_segment(self, span: Span) -> Bool {
-  span.start < span.end <= @end
-    and not @was_recorded(span.start - 1)
-    and not @was_recorded(span.end)
-    and every position in span.start..span.end { @was_recorded(position) }
 }
 
 pub fn Cutter.new(lengths: Lengths) -> Cutter {
@@ -275,10 +270,10 @@ pub fn Cutter.add(edit self, span: Span) {
     if (old self).is_missing(position) { @is_missing(position) }
   }
 
-  if edit @segments.last() is some(last) and last.end == span.start {
+  if edit @parts.last() is some(last) and last.end == span.start {
     last.end = span.end
   } else {
-    @segments.push_back(span)
+    @parts.push_back(span)
   }
 
   @end = span.end
@@ -304,16 +299,16 @@ pub fn Cutter.next(edit self) -> Stretch? {
   claim if result is none { self == old self }
   claim if result is none and @has_ended { @is_finished() }
 
-  segment = try @segments.first()
-  start = max(segment.start, @cut_to)
-  may_grow = @segments.size == 1 and not @has_ended
+  part = try @parts.first()
+  start = max(part.start, @cut_to)
+  may_grow = @parts.size == 1 and not @has_ended
   wanted = @lengths.stretch + @lengths.overlap + @lengths.look_ahead
-  if may_grow and segment.end - start < wanted { return none }
-  if may_grow and segment.size() < @lengths.needed_to_mirror() { return none }
+  if may_grow and part.end - start < wanted { return none }
+  if may_grow and part.size() < @lengths.needed_to_mirror() { return none }
 
-  stretch = cut(segment, start, @lengths)
+  stretch = cut(part, start, @lengths)
   @stretches = proof_only(@stretches + [stretch])
   @cut_to = stretch.own.end
-  if @cut_to == segment.end { @segments.pop_front() }
+  if @cut_to == part.end { @parts.pop_front() }
   stretch
 }

@@ -77,13 +77,13 @@ test "the longest lengths work at the farthest positions" {
 type Small = Int where 1 <= it <= 40
 
 test "the stretches don't depend on how the recording arrives" (sizes: List<Small>, mirror: Bool) {
-  var segments = List<Span>(), samples = List<Span>(), start = 0
+  var parts = List<Span>(), samples = List<Span>(), start = 0
   for size in sizes {
-    segments.push(span(start, start + size))
+    parts.push(span(start, start + size))
     for position in start..start + size { samples.push(span(position, position + 1)) }
     start += size + 1
   }
 
   cutter = Cutter.new(Lengths { ..lengths, mirror })
-  expect cut_all(samples, cutter) == cut_all(segments, cutter)
+  expect cut_all(samples, cutter) == cut_all(parts, cutter)
 }

@@ -1,5 +1,5 @@
 #!/bin/sh
-# A filter may hand any part of its work to a helper, which may end after the filter does. The result
+# A filter may hand any of its work to a helper, which may end after the filter does. The result
 # doesn't depend on that timing. test/stopping.sh has a helper that doesn't end.
 set -eu
 

@@ -6,7 +6,7 @@ set -eu
 { seq 1500000 | sed 's/$/ 5/'; echo 'x y'; } > in
 echo earlier > out
 
-# Takes the exit code and a part of the message, and then the filter.
+# Takes the exit code and some words of the message, and then the filter.
 check() {
   expected_code=$1
   message=$2

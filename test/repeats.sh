@@ -2,7 +2,7 @@
 # Runs real filters with --repeats, on short recordings and on day files that take many reads.
 set -eu
 
-# Takes the exit code, the recording, the list and a part of the message, and then the arguments.
+# Takes the exit code, the recording, the list and some words of the message, and then the arguments.
 check() {
   expected_code=$1
   printf %b "$2" > in

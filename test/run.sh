@@ -1,5 +1,5 @@
 #!/bin/sh
-# Runs real filters, and compares the results with those of one process for each unbroken part.
+# Runs real filters, and compares the results with those of one process for each part.
 set -eu
 
 examples=$(dirname "$0")/../examples
