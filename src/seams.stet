@@ -1,30 +1,30 @@
 // Decides whether the two sides of a seam agree, or a start and its check run, and what to try next
-// if they don't.
+// if they don't, or if they only agree on a constant.
 import ./stretches { Length, PositiveLength, Stretch }
 
 pub type Tolerance = Int where it >= 0, "can't be negative"
 pub data Rules { first_run_up: PositiveLength, tolerance: Tolerance }
 
-// One run of the filter on a stretch. `outputs` is for its own samples and then its overlap.
+// A stretch's run with one run-up. `outputs` is for its own samples and then its overlap.
 // `check` is what the check run made of the first of those, and is empty if there wasn't one.
-pub data Attempt { run_up: Length, outputs: List<Int>, check: List<Int> = [] }
+pub data Try { run_up: Length, outputs: List<Int>, check: List<Int> = [] }
 
-// Returns what the attempt has to agree with. A start has no neighbor, so its check run stands in.
-fn Attempt.reference(self, left: [Int]) -> [Int] {
+// Returns what the try has to agree with. A start has no neighbor, so its check run stands in.
+fn Try.reference(self, left: [Int]) -> [Int] {
   if @check.is_empty() { left } else { @check }
 }
 
 pub type Verdict =
-  | accept(attempt: Size)
+  | accept(index: Size)
   | try_run_up(Length)
-  | flag(attempt: Size, difference: i128)  // The longest run-up is still this far off.
+  | flag(index: Size, difference: i128)  // The longest run-up is still this far off.
 
 pub spec fn agree(left: [Int], right: [Int], tolerance: Int) -> Bool {
   left.size <= right.size
     and every i in 0..left.size { -tolerance <= left[i] - right[i] <= tolerance }
 }
 
-pub spec fn Attempt.is_settled(self, left: [Int], tolerance: Int) -> Bool {
+pub spec fn Try.is_settled(self, left: [Int], tolerance: Int) -> Bool {
   if @check.is_empty() {
     agree(left, @outputs, tolerance)
   } else {
@@ -37,24 +37,18 @@ pub spec fn is_flat(outputs: [Int], compared: Int) -> Bool {
   2 <= compared <= outputs.size and every i in 0..compared { outputs[i] == outputs[0] }
 }
 
-spec fn Attempt.is_flat(self, left: [Int]) -> Bool {
+spec fn Try.is_flat(self, left: [Int]) -> Bool {
   is_flat(@outputs, if @check.is_empty() { left.size } else { @check.size })
 }
 
 // Trying one run-up at a time leads to this one. It doubles after a try that disagrees, and goes
 // straight to the longest after a flat one that agrees.
-pub spec fn is_needed(
-  run_up: Int,
-  left: [Int],
-  longest: Int,
-  attempts: [Attempt],
-  rules: Rules,
-) -> Bool {
+pub spec fn is_needed(run_up: Int, left: [Int], longest: Int, tries: [Try], rules: Rules) -> Bool {
   decreases max(run_up, 0)
 
-  run_up == min(rules.first_run_up, longest) or any earlier in attempts {
+  run_up == min(rules.first_run_up, longest) or any earlier in tries {
     earlier.run_up < run_up
-      and is_needed(earlier.run_up, left, longest, attempts, rules)
+      and is_needed(earlier.run_up, left, longest, tries, rules)
       and if earlier.is_settled(left, rules.tolerance) {
         earlier.is_flat(left) and run_up == longest
       } else {
@@ -80,30 +74,30 @@ fn largest_difference(left: [Int], right: [Int]) -> i128 {
 }
 
 // `left` is what the stretch before this one made of their overlap, and is empty if there's no
-// seam. The attempts may be in any order, and those that aren't needed can't change the result.
-pub fn judge(left: [Int], stretch: Stretch, attempts: [Attempt], rules: Rules) -> Verdict {
+// seam. The tries may be in any order, and those that aren't needed can't change the result.
+pub fn judge(left: [Int], stretch: Stretch, tries: [Try], rules: Rules) -> Verdict {
   spec longest = stretch.longest_run_up
-  require attempts.all(attempt => attempt.reference(left).size <= attempt.outputs.size)
+  require tries.all(tried => tried.reference(left).size <= tried.outputs.size)
   claim match result {
-    :accept(chosen) => chosen < attempts.size
-      and attempts[chosen].is_settled(left, rules.tolerance)
-      and (attempts[chosen].run_up == longest or not attempts[chosen].is_flat(left))
-      and is_needed(attempts[chosen].run_up, left, longest, attempts, rules)
+    :accept(chosen) => chosen < tries.size
+      and tries[chosen].is_settled(left, rules.tolerance)
+      and (tries[chosen].run_up == longest or not tries[chosen].is_flat(left))
+      and is_needed(tries[chosen].run_up, left, longest, tries, rules)
     :try_run_up(run_up) => run_up <= longest
-      and (every attempt in attempts { attempt.run_up != run_up })
-      and is_needed(run_up, left, longest, attempts, rules)
-    :flag(chosen, difference) => chosen < attempts.size
+      and (every tried in tries { tried.run_up != run_up })
+      and is_needed(run_up, left, longest, tries, rules)
+    :flag(chosen, difference) => chosen < tries.size
       and difference > rules.tolerance
-      and not attempts[chosen].is_settled(left, rules.tolerance)
-      and attempts[chosen].run_up == longest
-      and is_needed(longest, left, longest, attempts, rules)
+      and not tries[chosen].is_settled(left, rules.tolerance)
+      and tries[chosen].run_up == longest
+      and is_needed(longest, left, longest, tries, rules)
   }
 
   var run_up: Length = min(rules.first_run_up, stretch.longest_run_up)
-  while attempts.find_where(attempt => attempt.run_up == run_up) is some(index) {
-    invariant is_needed(run_up, left, longest, attempts, rules)
+  while tries.find_where(tried => tried.run_up == run_up) is some(index) {
+    invariant is_needed(run_up, left, longest, tries, rules)
 
-    (reference, outputs) = (attempts[index].reference(left), attempts[index].outputs[..])
+    (reference, outputs) = (tries[index].reference(left), tries[index].outputs[..])
     difference = largest_difference(reference, outputs)
     is_longest = run_up == stretch.longest_run_up
     if difference > rules.tolerance {

@@ -11,10 +11,7 @@ fn second_stretch() -> Stretch {
 }
 
 fn judge_one(left: [Int], outputs: [Int]) -> Verdict {
-  judge(left, second_stretch(), [Attempt { run_up: 7, outputs }], Rules {
-    ..rules,
-    first_run_up: 7,
-  })
+  judge(left, second_stretch(), [Try { run_up: 7, outputs }], Rules { ..rules, first_run_up: 7 })
 }
 
 test "a difference of just the tolerance is accepted, and one more is flagged" {
@@ -27,13 +24,13 @@ test "the largest and the smallest value don't wrap around and agree" {
 }
 
 test "the run-up doubles until it's the longest, and only then is the seam flagged" {
-  var attempts = List<Attempt>()
-  while judge([0], second_stretch(), attempts, rules) is :try_run_up(run_up) {
-    attempts.push(Attempt { run_up, outputs: [20 - run_up] })
+  var tries = List<Try>()
+  while judge([0], second_stretch(), tries, rules) is :try_run_up(run_up) {
+    tries.push(Try { run_up, outputs: [20 - run_up] })
   }
 
-  expect attempts.map(attempt => attempt.run_up) == [2, 4, 7]
-  expect judge([0], second_stretch(), attempts, rules) == :flag(2, 13)
+  expect tries.map(tried => tried.run_up) == [2, 4, 7]
+  expect judge([0], second_stretch(), tries, rules) == :flag(2, 13)
 }
 
 test "only a flat try that agrees leads straight to the longest run-up" {
@@ -44,14 +41,13 @@ test "only a flat try that agrees leads straight to the longest run-up" {
     ([5], [5, 5, 5], :accept(0)),
     ([5, 5], [7, 7, 7], :try_run_up(4)),
   )
-  expect judge(left, second_stretch(), [Attempt { run_up: 2, outputs }], rules) == verdict
-  expect judge([], second_stretch(), [Attempt { run_up: 2, outputs, check: left }], rules)
-    == verdict
+  expect judge(left, second_stretch(), [Try { run_up: 2, outputs }], rules) == verdict
+  expect judge([], second_stretch(), [Try { run_up: 2, outputs, check: left }], rules) == verdict
 }
 
-test "an attempt that isn't needed is passed over, even if it agrees" {
-  attempts =
-    [(2, [5, 5]), (7, [9, 9]), (4, [5, 6])].map(((run_up, outputs)) => Attempt { run_up, outputs })
-  expect judge([5, 5], second_stretch(), attempts, rules) == :flag(1, 4)
-  expect judge([5, 7], second_stretch(), attempts, rules) == :accept(2)
+test "a try that isn't needed is passed over, even if it agrees" {
+  tries =
+    [(2, [5, 5]), (7, [9, 9]), (4, [5, 6])].map(((run_up, outputs)) => Try { run_up, outputs })
+  expect judge([5, 5], second_stretch(), tries, rules) == :flag(1, 4)
+  expect judge([5, 7], second_stretch(), tries, rules) == :accept(2)
 }

@@ -22,7 +22,7 @@ pub data ReadSize {
 }
 
 pub type Source {
-  input: io.Reader,
+  reader: io.Reader,
   read_size: ReadSize,
   lines_read: Int = 0,
   pub readonly repeats_skipped: Int = 0,
@@ -70,18 +70,18 @@ pub spec fn Source.has_read(self, position: Int, value: Int) -> Bool {
 
 // Every read so far has agreed with `contents`, which is then the recording's text.
 spec fn Source.is_reading(self, contents: [u8]) -> Bool {
-  io.holds(@input.name, contents) and contents.size <= @input.end
+  io.holds(@reader.name, contents) and contents.size <= @reader.end
 }
 
 spec fn is_between_lines(contents: [u8], at: Int) -> Bool {
   at == 0 or contents.get(at - 1) == '\n'
 }
 
-// The lines that the samples were read from are just those of `contents` that the input has passed,
-// each of which has its line feed. The recording ends only where all that's left is one line that
-// has none, and is blank or a comment.
+// The lines that the samples were read from are just those of `contents` that the reader has
+// passed, each of which has its line feed. The recording ends only where all that's left is one
+// line that has none, and is blank or a comment.
 spec fn Source.matches(self, contents: [u8]) -> Bool {
-  at = @input.position()
+  at = @reader.position()
   0 <= at <= contents.size
     and is_between_lines(contents, at)
     and (not @cutter.has_ended
@@ -105,17 +105,17 @@ pub spec fn Source.is_new(self) -> Bool {
 }
 
 pub fn Source.new(
-  take input: io.Reader,
+  take reader: io.Reader,
   read_size: ReadSize,
   lengths: Lengths,
   repeats: Length,
 ) -> Source {
   claim result.is_new() and result.cutter.lengths == lengths and result.recent.repeats == repeats
   claim every contents: List<u8> {
-    if (old input).position() == 0 { result.matches(contents) }
+    if (old reader).position() == 0 { result.matches(contents) }
   }
 
-  Source { input, read_size, recent: Recent.new(repeats), cutter: Cutter.new(lengths) }
+  Source { reader, read_size, recent: Recent.new(repeats), cutter: Cutter.new(lengths) }
 }
 
 // Returns none after the last stretch.
@@ -145,7 +145,7 @@ pub fn Source.next_stretch(edit self) -> Stretch? {
 }
 
 fn Source.read_more(edit self) {
-  claim @input.name == old @input.name and @input.end == old @input.end
+  claim @reader.name == old @reader.name and @reader.end == old @reader.end
   claim every contents: List<u8> {
     if succeeds and @is_reading(contents) and (old self).matches(contents) { @matches(contents) }
   }
@@ -154,11 +154,11 @@ fn Source.read_more(edit self) {
 
   var excerpts = List<Excerpt>()
   while excerpts.size < @read_size.excerpts and @read_excerpt() is some(excerpt) {
-    invariant @input.name == old @input.name and @input.end == old @input.end
+    invariant @reader.name == old @reader.name and @reader.end == old @reader.end
     invariant every contents: List<u8> {
       if @is_reading(contents) and (old self).matches(contents) {
-        spec from = (old @input).position()
-        spec to = @input.position()
+        spec from = (old @reader).position()
+        spec to = @reader.position()
         from <= to <= contents.size
           and is_between_lines(contents, to)
           and contents[..to].line_list() == contents[..from].line_list() + lines_of(excerpts)
@@ -166,13 +166,13 @@ fn Source.read_more(edit self) {
     }
 
     prove every contents: List<u8> {
-      spec to = @input.position()
+      spec to = @reader.position()
       spec from = to - excerpt.text.size
       if 0 <= from and to <= contents.size and is_between_lines(contents, from) {
         contents[..to].line_list() == contents[..from].line_list() + contents[from..to].line_list()
       }
     } by {
-      lines_split(contents, @input.position() - excerpt.text.size, @input.position())
+      lines_split(contents, @reader.position() - excerpt.text.size, @reader.position())
     }
 
     excerpts.push(excerpt)
@@ -190,11 +190,11 @@ fn Source.read_more(edit self) {
   // A line with no end in sight is checked last, so that an earlier bad one is what's reported.
   if excerpts.size < @read_size.excerpts {
     line_number = @lines_read + 1
-    if @input.buffered().size >= @read_size.bytes_per_excerpt {
+    if @reader.buffered().size >= @read_size.bytes_per_excerpt {
       fail BadLine { line_number, problem: :too_long }
     }
 
-    recording.check_unfinished(@input.buffered(), line_number)
+    recording.check_unfinished(@reader.buffered(), line_number)
     @cutter.end_recording()
   }
 }
@@ -237,33 +237,33 @@ fn Source.add(edit self, excerpt: Excerpt, take alone: Parsed?) {
   @lines = proof_only(@lines + lines)
 }
 
-// Returns none if the next line doesn't end within an excerpt. The input's buffer then has an
+// Returns none if the next line doesn't end within an excerpt. The reader's buffer then has an
 // excerpt's worth of it, or else all that's left.
 fn Source.read_excerpt(edit self) -> Excerpt? {
-  claim @input.name == old @input.name and @input.end == old @input.end
+  claim @reader.name == old @reader.name and @reader.end == old @reader.end
 
   // The excerpt is whole lines, and begins where the last one ended.
   claim every contents: List<u8> {
-    spec from = (old @input).position()
-    spec to = @input.position()
+    spec from = (old @reader).position()
+    spec to = @reader.position()
     if succeeds and @is_reading(contents) and 0 <= from <= contents.size {
       from <= to <= contents.size
         and if result is some(excerpt) {
           excerpt.text == contents[from..to] and is_between_lines(contents, to)
         } else {
           from == to
-            and if @input.buffered().size < @read_size.bytes_per_excerpt {
-              @input.buffered() == contents[to..] and not contents[to..].has('\n')
+            and if @reader.buffered().size < @read_size.bytes_per_excerpt {
+              @reader.buffered() == contents[to..] and not contents[to..].has('\n')
             }
         }
     }
   }
 
-  available = min(@input.fill(@read_size.bytes_per_excerpt), @read_size.bytes_per_excerpt)
-  line_feed = @input.buffered()[..available].find_last('\n') else return none
+  available = min(@reader.fill(@read_size.bytes_per_excerpt), @read_size.bytes_per_excerpt)
+  line_feed = @reader.buffered()[..available].find_last('\n') else return none
   size = line_feed + 1
-  excerpt = Excerpt { first_line: @lines_read + 1, text: @input.buffered()[..size] }
-  @input.skip(size)
+  excerpt = Excerpt { first_line: @lines_read + 1, text: @reader.buffered()[..size] }
+  @reader.skip(size)
   @lines_read += excerpt.text.count(byte => byte == '\n')
   excerpt
 }

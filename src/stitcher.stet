@@ -2,7 +2,7 @@
 // once their seams are decided. Runs may finish in any order.
 import ./filter { FilterFailed }
 import ./recording { Block, Position }
-import ./seams { Attempt, Rules, Verdict, agree, is_flat }
+import ./seams { Try, Rules, Verdict, agree, is_flat }
 import ./stretches { Feed, Length, Stretch }
 
 // A guess is a rerun that's started before the other side of its seam is final, so it may not be
@@ -42,29 +42,29 @@ pub data Piece { block: Block, seam: Seam }
 
 type Slot {
   stretch: Stretch,
-  attempts: List<Attempt> = [],
-  // How the attempts compare with the neighbor's best so far. Only the first slot's is final.
+  tries: List<Try> = [],
+  // How the tries compare with the neighbor's best so far. Only the first slot's is final.
   verdict: Verdict,
   // The run-ups that have been started. When the neighbor changes, so may the one that's wanted.
   started: List<Length> = [],
   failures: Map<Length, FilterFailed> = Map(),
 }
-  claim every attempt in @attempts { attempt.outputs.size == @stretch.kept().size() }
-  claim every attempt in @attempts { attempt.check.size == @stretch.check_size }
-  claim every attempt in @attempts { attempt.run_up <= @stretch.longest_run_up }
+  claim every tried in @tries { tried.outputs.size == @stretch.kept().size() }
+  claim every tried in @tries { tried.check.size == @stretch.check_size }
+  claim every tried in @tries { tried.run_up <= @stretch.longest_run_up }
 
-// Returns the index of the attempt that would be written, or else of the latest, if there's any.
+// Returns the index of the try that would be written, or else of the latest, if there's any.
 fn Slot.best(self) -> Size? {
   match @verdict {
     :accept(chosen) | :flag(chosen, _) => chosen
-    :try_run_up(_) => Size.of(@attempts.size - 1)
+    :try_run_up(_) => Size.of(@tries.size - 1)
   }
 }
 
-// Returns what the best attempt made of the overlap with the next stretch.
+// Returns what the best try made of the overlap with the next stretch.
 fn Slot.best_overlap(self) -> [Int] {
   best = @best() else return []
-  @attempts[best].outputs[@stretch.own.size()..]
+  @tries[best].outputs[@stretch.own.size()..]
 }
 
 pub type Stitcher {
@@ -76,12 +76,12 @@ pub type Stitcher {
   runs: ProofOnly<List<Run>> = proof_only([]),
 }
   claim every slot in @slots {
-    every attempt in slot.attempts {
+    every tried in slot.tries {
       any run in @runs {
         run.job.stretch == slot.stretch
-          and run.job.run_up == attempt.run_up
-          and run.gave(slot.stretch.own.start, attempt.outputs)
-          and run.check_gave(attempt.check)
+          and run.job.run_up == tried.run_up
+          and run.gave(slot.stretch.own.start, tried.outputs)
+          and run.check_gave(tried.check)
       }
     }
   }
@@ -105,13 +105,13 @@ pub fn Stitcher.earliest_needed(self) -> Position? {
 pub fn Stitcher.add(edit self, stretch: Stretch) {
   claim @stretches() == (old self).stretches() + [stretch]
 
-  // With no attempt to compare, the neighbor makes no difference.
+  // With no try to compare, the neighbor makes no difference.
   @slots.push(Slot { stretch, verdict: seams.judge([], stretch, [], @rules) })
 }
 
 // Returns the earliest run that seems to be needed, and that hasn't been started.
 //
-// Only the first seam's left side is final. The others are judged by their neighbor's best attempt
+// Only the first seam's left side is final. The others are judged by their neighbor's best try
 // so far, so that their reruns needn't take turns. A wrong guess only wastes a run or delays one,
 // since a seam is judged again whenever either side changes.
 pub fn Stitcher.start_job(edit self) -> Job? {
@@ -121,7 +121,7 @@ pub fn Stitcher.start_job(edit self) -> Job? {
   (index, run_up) = try @find_job()
   edit slot = @slots[index]
   slot.started.push(run_up)
-  is_guess = index > 0 and slot.stretch.has_seam() and not slot.attempts.is_empty()
+  is_guess = index > 0 and slot.stretch.has_seam() and not slot.tries.is_empty()
   Job { stretch: slot.stretch, run_up, is_guess }
 }
 
@@ -146,23 +146,23 @@ pub fn Stitcher.finish_job(edit self, job: Job, outputs: [Int], check_outputs: [
 
   @runs = proof_only(@runs + [Run { job, outputs, check_outputs }])
 
-  // The stretch is gone if an earlier attempt turned out to agree while this one was running.
+  // The stretch is gone if an earlier try turned out to agree while this one was running.
   index = @slots.find_where(each => each.stretch == job.stretch) else return
   edit slot = @slots[index]
   kept = outputs[job.run_up..job.run_up + job.stretch.kept().size()]
   check_run_up = job.check_feed()?.before else 0
   check = check_outputs[check_run_up..check_run_up + job.stretch.check_size]
-  slot.attempts.push(Attempt { run_up: job.run_up, outputs: kept, check })
+  slot.tries.push(Try { run_up: job.run_up, outputs: kept, check })
   @judge_from(index)
 }
 
-// Judges the slot at `first` again, and then each one whose neighbor may have a new best attempt.
+// Judges the slot at `first` again, and then each one whose neighbor may have a new best try.
 fn Stitcher.judge_from(edit self, first: Size) {
   claim @stretches() == (old self).stretches()
 
   for index in first..@slots.size {
     left: [Int] = if index == 0 { @left.values } else { @slots[index - 1].best_overlap() }
-    verdict = seams.judge(left, @slots[index].stretch, @slots[index].attempts, @rules)
+    verdict = seams.judge(left, @slots[index].stretch, @slots[index].tries, @rules)
     was_best = @slots[index].best()
     @slots[index].verdict = verdict
     if index > first and @slots[index].best() == was_best { return }
@@ -184,15 +184,13 @@ pub fn Stitcher.blocking_failure(self) -> FilterFailed? {
     spec slot = @slots[0]
     any run_up: Length {
       slot.failures.get(run_up) == failure
-        and seams.is_needed(
-          run_up, @left.values, slot.stretch.longest_run_up, slot.attempts, @rules,
-        )
+        and seams.is_needed(run_up, @left.values, slot.stretch.longest_run_up, slot.tries, @rules)
     }
   }
 
   slot = try @slots.first()
   if slot.failures.is_empty() { return none }
-  verdict = seams.judge(@left.values, slot.stretch, slot.attempts, @rules)
+  verdict = seams.judge(@left.values, slot.stretch, slot.tries, @rules)
   if verdict is :try_run_up(run_up) { slot.failures.get(run_up) } else { none }
 }
 
@@ -228,9 +226,7 @@ pub fn Stitcher.next_piece(edit self) -> Piece? {
     spec overlap = (old @slots)[0].stretch.overlap
     @left.start == piece.block.start + piece.block.values.size
       and @left.values.size == overlap.end - overlap.start
-      and any attempt in (old @slots)[0].attempts {
-        attempt.outputs == piece.block.values + @left.values
-      }
+      and any tried in (old @slots)[0].tries { tried.outputs == piece.block.values + @left.values }
   }
 
   claim if result is some(piece) {
@@ -256,14 +252,14 @@ pub fn Stitcher.next_piece(edit self) -> Piece? {
   // A start is accepted just when the run that's written agrees with its own check run.
   claim if result is some(piece) and (old @slots)[0].stretch.has_check() {
     spec written = piece.block.values + @left.values
-    any attempt in (old @slots)[0].attempts {
-      (piece.seam is :accepted_start(_)) == agree(attempt.check, written, @rules.tolerance)
+    any tried in (old @slots)[0].tries {
+      (piece.seam is :accepted_start(_)) == agree(tried.check, written, @rules.tolerance)
         and any run in @runs {
           run.job.stretch == (old @slots)[0].stretch
             and piece.seam is :accepted_start(run_up) | :unsettled_start(run_up, _)
             and run.job.run_up == run_up
             and run.gave(piece.block.start, written)
-            and run.check_gave(attempt.check)
+            and run.check_gave(tried.check)
         }
     }
   }
@@ -287,16 +283,16 @@ pub fn Stitcher.next_piece(edit self) -> Piece? {
     panic("a stretch doesn't follow the one before it")
   }
 
-  (chosen, seam): (Size, Seam) = match seams.judge(@left.values, stretch, slot.attempts, @rules) {
+  (chosen, seam): (Size, Seam) = match seams.judge(@left.values, stretch, slot.tries, @rules) {
     :try_run_up(_) => return none
-    :accept(index) if stretch.has_check() => (index, :accepted_start(slot.attempts[index].run_up))
-    :accept(index) => (index, :accepted(slot.attempts[index].run_up))
+    :accept(index) if stretch.has_check() => (index, :accepted_start(slot.tries[index].run_up))
+    :accept(index) => (index, :accepted(slot.tries[index].run_up))
     :flag(index, difference) if stretch.has_check() =>
-      (index, :unsettled_start(slot.attempts[index].run_up, difference))
-    :flag(index, difference) => (index, :unsettled(slot.attempts[index].run_up, difference))
+      (index, :unsettled_start(slot.tries[index].run_up, difference))
+    :flag(index, difference) => (index, :unsettled(slot.tries[index].run_up, difference))
   }
 
-  var values = @slots.remove(0).attempts[chosen].outputs
+  var values = @slots.remove(0).tries[chosen].outputs
   @left = Block { start: stretch.own.end, values: values.split_off(stretch.own.size()) }
   Piece {
     block: Block { start: stretch.own.start, values },
