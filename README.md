@@ -169,12 +169,12 @@ A *run* is one filter process. A *piece* is one stretch's share of the result.
   4. Its text has each value beside its position (src/result_text.stet).
 - **Wherever two pieces touch, their seam is accepted or marked unsettled.** It's accepted only if
   their two runs agree within the tolerance all through the overlap. It's marked only if they don't,
-  and the later one had its longest run-up (src/seams.stet, src/stitcher.stet, src/pipeline.stet).
+  and the later one had its longest run-up (src/verdicts.stet, src/stitcher.stet, src/pipeline.stet).
 - **With `--mirror`, every start is accepted or marked unsettled.** It's accepted only if its run agrees
   with its check run within the tolerance, over the first `--overlap` samples or all of a shorter part.
   It's marked only if they don't, at the full `--max-run-up` (src/stretches.stet, src/stitcher.stet,
   src/pipeline.stet).
-- **A flat try is accepted only with the longest run-up,** at a seam or a start (src/seams.stet,
+- **A flat try is accepted only with the longest run-up,** at a seam or a start (src/verdicts.stet,
   src/stitcher.stet).
 - **Every gap and every unsettled seam or start has its line** for the list, and there are no other
   lines. A gap's line gives just the positions that are missing (src/report.stet, src/pipeline.stet).

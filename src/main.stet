@@ -15,7 +15,7 @@ import ./open_files
 import ./pipeline { Pipeline }
 import ./recording { position_limit }
 import ./report { Report }
-import ./seams { Rules, Tolerance }
+import ./verdicts { Rules, Tolerance }
 import ./source { ReadSize, Source }
 import ./stretches { Length, Lengths, PositiveLength }
 import ./workers { WorkerCount }

@@ -9,7 +9,7 @@ import ./mirror
 import ./recording { BadLine, position_limit }
 import ./report { Report }
 import ./result_text
-import ./seams { Rules }
+import ./verdicts { Rules }
 import ./source { Source }
 import ./stitcher { Job, Piece, Stitcher }
 import ./stretches { Span }

@@ -2,7 +2,7 @@
 // once their seams are decided. Runs may finish in any order.
 import ./filter { FilterFailed }
 import ./recording { Block, Position }
-import ./seams { Try, Rules, Verdict, agree, is_flat }
+import ./verdicts { Try, Rules, Verdict, agree, is_flat }
 import ./stretches { Feed, Length, Stretch }
 
 // A guess is a rerun that's started before the other side of its seam is final, so it may not be
@@ -106,7 +106,7 @@ pub fn Stitcher.add(edit self, stretch: Stretch) {
   claim @stretches() == (old self).stretches() + [stretch]
 
   // With no try to compare, the neighbor makes no difference.
-  @slots.push(Slot { stretch, verdict: seams.judge([], stretch, [], @rules) })
+  @slots.push(Slot { stretch, verdict: verdicts.judge([], stretch, [], @rules) })
 }
 
 // Returns the earliest run that seems to be needed, and that hasn't been started.
@@ -162,7 +162,7 @@ fn Stitcher.judge_from(edit self, first: Size) {
 
   for index in first..@slots.size {
     left: [Int] = if index == 0 { @left.values } else { @slots[index - 1].best_overlap() }
-    verdict = seams.judge(left, @slots[index].stretch, @slots[index].tries, @rules)
+    verdict = verdicts.judge(left, @slots[index].stretch, @slots[index].tries, @rules)
     was_best = @slots[index].best()
     @slots[index].verdict = verdict
     if index > first and @slots[index].best() == was_best { return }
@@ -184,13 +184,13 @@ pub fn Stitcher.blocking_failure(self) -> FilterFailed? {
     spec slot = @slots[0]
     any run_up: Length {
       slot.failures.get(run_up) == failure
-        and seams.is_needed(run_up, @left.values, slot.stretch.longest_run_up, slot.tries, @rules)
+        and verdicts.is_needed(run_up, @left.values, slot.stretch, slot.tries, @rules)
     }
   }
 
   slot = try @slots.first()
   if slot.failures.is_empty() { return none }
-  verdict = seams.judge(@left.values, slot.stretch, slot.tries, @rules)
+  verdict = verdicts.judge(@left.values, slot.stretch, slot.tries, @rules)
   if verdict is :try_run_up(run_up) { slot.failures.get(run_up) } else { none }
 }
 
@@ -283,7 +283,7 @@ pub fn Stitcher.next_piece(edit self) -> Piece? {
     panic("a stretch doesn't follow the one before it")
   }
 
-  (chosen, seam): (Size, Seam) = match seams.judge(@left.values, stretch, slot.tries, @rules) {
+  (chosen, seam): (Size, Seam) = match verdicts.judge(@left.values, stretch, slot.tries, @rules) {
     :try_run_up(_) => return none
     :accept(index) if stretch.has_check() => (index, :accepted_start(slot.tries[index].run_up))
     :accept(index) => (index, :accepted(slot.tries[index].run_up))

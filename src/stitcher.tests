@@ -132,7 +132,7 @@ test "the verdicts that are kept are never out of date" (steps: List<(Choice, Bo
 
     var left: [Int] = stitcher.left.values
     for slot in stitcher.slots {
-      expect slot.verdict == seams.judge(left, slot.stretch, slot.tries, stitcher.rules)
+      expect slot.verdict == verdicts.judge(left, slot.stretch, slot.tries, stitcher.rules)
       left = slot.best_overlap()
     }
   }

@@ -65,6 +65,16 @@ pub type Stretch {
 pub fn Stretch.has_seam(self) -> Bool { @reach.start < @own.start }
 pub fn Stretch.has_check(self) -> Bool { @check_size > 0 }
 
+// What's judged where a stretch begins: its seam with the one before it, or the start of its part.
+pub type Edge = seam | start
+
+// Returns none for a start that isn't mirrored, which has nothing to be compared with.
+pub fn Stretch.edge(self) -> Edge? {
+  claim (result == :seam) == @has_seam() and (result == :start) == @has_check()
+
+  if @has_seam() { :seam } else if @has_check() { :start } else { none }
+}
+
 // Returns the positions whose results are kept: the stretch's own, and then its overlap.
 pub fn Stretch.kept(self) -> Span { Span { start: @own.start, end: @overlap.end } }
 

@@ -1,5 +1,6 @@
-// Decides whether the two sides of a seam agree, or a start and its check run, and what to try next
-// if they don't, or if they only agree on a constant.
+// Judges a stretch's tries. At a seam they have to agree with the stretch before, and at a mirrored
+// start with their own check runs. There's another try after one that disagrees or is flat, until
+// the run-up is the longest.
 import ./stretches { Length, PositiveLength, Stretch }
 
 pub type Tolerance = Int where it >= 0, "can't be negative"
@@ -8,11 +9,6 @@ pub data Rules { first_run_up: PositiveLength, tolerance: Tolerance }
 // A stretch's run with one run-up. `outputs` is for its own samples and then its overlap.
 // `check` is what the check run made of the first of those, and is empty if there wasn't one.
 pub data Try { run_up: Length, outputs: List<Int>, check: List<Int> = [] }
-
-// Returns what the try has to agree with. A start has no neighbor, so its check run stands in.
-fn Try.reference(self, left: [Int]) -> [Int] {
-  if @check.is_empty() { left } else { @check }
-}
 
 pub type Verdict =
   | accept(index: Size)
@@ -24,33 +20,41 @@ pub spec fn agree(left: [Int], right: [Int], tolerance: Int) -> Bool {
     and every i in 0..left.size { -tolerance <= left[i] - right[i] <= tolerance }
 }
 
-pub spec fn Try.is_settled(self, left: [Int], tolerance: Int) -> Bool {
-  if @check.is_empty() {
-    agree(left, @outputs, tolerance)
-  } else {
-    agree(@check, @outputs, tolerance)
-  }
-}
-
 // Two or more samples are compared, and the outputs for them are all equal.
 pub spec fn is_flat(outputs: [Int], compared: Int) -> Bool {
   2 <= compared <= outputs.size and every i in 0..compared { outputs[i] == outputs[0] }
 }
 
-spec fn Try.is_flat(self, left: [Int]) -> Bool {
-  is_flat(@outputs, if @check.is_empty() { left.size } else { @check.size })
+// What the try has to agree with.
+spec fn Try.other_side(self, left: [Int], stretch: Stretch) -> [Int] {
+  if stretch.has_seam() { left } else if stretch.has_check() { @check } else { [] }
+}
+
+spec fn Try.agrees(self, left: [Int], stretch: Stretch, rules: Rules) -> Bool {
+  agree(@other_side(left, stretch), @outputs, rules.tolerance)
+}
+
+spec fn Try.is_flat(self, left: [Int], stretch: Stretch) -> Bool {
+  is_flat(@outputs, @other_side(left, stretch).size)
 }
 
 // Trying one run-up at a time leads to this one. It doubles after a try that disagrees, and goes
 // straight to the longest after a flat one that agrees.
-pub spec fn is_needed(run_up: Int, left: [Int], longest: Int, tries: [Try], rules: Rules) -> Bool {
+pub spec fn is_needed(
+  run_up: Int,
+  left: [Int],
+  stretch: Stretch,
+  tries: [Try],
+  rules: Rules,
+) -> Bool {
   decreases max(run_up, 0)
 
+  longest = stretch.longest_run_up
   run_up == min(rules.first_run_up, longest) or any earlier in tries {
     earlier.run_up < run_up
-      and is_needed(earlier.run_up, left, longest, tries, rules)
-      and if earlier.is_settled(left, rules.tolerance) {
-        earlier.is_flat(left) and run_up == longest
+      and is_needed(earlier.run_up, left, stretch, tries, rules)
+      and if earlier.agrees(left, stretch, rules) {
+        earlier.is_flat(left, stretch) and run_up == longest
       } else {
         run_up == min(2 * earlier.run_up, longest)
       }
@@ -73,31 +77,31 @@ fn largest_difference(left: [Int], right: [Int]) -> i128 {
   largest
 }
 
-// `left` is what the stretch before this one made of their overlap, and is empty if there's no
-// seam. The tries may be in any order, and those that aren't needed can't change the result.
+// `left` is what the stretch before this one made of their overlap, and only counts at a seam.
+// The tries may be in any order, and those that aren't needed can't change the result.
 pub fn judge(left: [Int], stretch: Stretch, tries: [Try], rules: Rules) -> Verdict {
   spec longest = stretch.longest_run_up
-  require tries.all(tried => tried.reference(left).size <= tried.outputs.size)
+  require tries.all(tried => tried.reference(left, stretch).size <= tried.outputs.size)
   claim match result {
     :accept(chosen) => chosen < tries.size
-      and tries[chosen].is_settled(left, rules.tolerance)
-      and (tries[chosen].run_up == longest or not tries[chosen].is_flat(left))
-      and is_needed(tries[chosen].run_up, left, longest, tries, rules)
+      and tries[chosen].agrees(left, stretch, rules)
+      and (tries[chosen].run_up == longest or not tries[chosen].is_flat(left, stretch))
+      and is_needed(tries[chosen].run_up, left, stretch, tries, rules)
     :try_run_up(run_up) => run_up <= longest
       and (every tried in tries { tried.run_up != run_up })
-      and is_needed(run_up, left, longest, tries, rules)
+      and is_needed(run_up, left, stretch, tries, rules)
     :flag(chosen, difference) => chosen < tries.size
       and difference > rules.tolerance
-      and not tries[chosen].is_settled(left, rules.tolerance)
+      and not tries[chosen].agrees(left, stretch, rules)
       and tries[chosen].run_up == longest
-      and is_needed(longest, left, longest, tries, rules)
+      and is_needed(longest, left, stretch, tries, rules)
   }
 
   var run_up: Length = min(rules.first_run_up, stretch.longest_run_up)
   while tries.find_where(tried => tried.run_up == run_up) is some(index) {
-    invariant is_needed(run_up, left, longest, tries, rules)
+    invariant is_needed(run_up, left, stretch, tries, rules)
 
-    (reference, outputs) = (tries[index].reference(left), tries[index].outputs[..])
+    (reference, outputs) = (tries[index].reference(left, stretch), tries[index].outputs[..])
     difference = largest_difference(reference, outputs)
     is_longest = run_up == stretch.longest_run_up
     if difference > rules.tolerance {
@@ -111,6 +115,14 @@ pub fn judge(left: [Int], stretch: Stretch, tries: [Try], rules: Rules) -> Verdi
   }
 
   :try_run_up(run_up)
+}
+
+fn Try.reference(self, left: [Int], stretch: Stretch) -> [Int] {
+  match stretch.edge() {
+    some(:seam) => left
+    some(:start) => @check
+    none => []
+  }
 }
 
 fn is_constant(values: [Int]) -> Bool {

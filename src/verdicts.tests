@@ -1,17 +1,18 @@
-import ./stretches { Cutter, Lengths, Span }
+import ./stretches { Cutter, Edge, Lengths, Span }
 
 const rules = Rules { first_run_up: 2, tolerance: 1 }
 
-// Returns a stretch whose longest run-up is 7.
-fn second_stretch() -> Stretch {
-  var cutter = Cutter.new(Lengths { stretch: 10, max_run_up: 7, overlap: 2, look_ahead: 0 })
+// Returns a stretch that has this edge, and whose longest run-up is 7.
+fn stretch_with(edge: Edge) -> Stretch {
+  mirror = edge is :start
+  var cutter = Cutter.new(Lengths { stretch: 10, max_run_up: 7, overlap: 2, look_ahead: 0, mirror })
   cutter.add(Span { start: 0, end: 99 })
-  _ = cutter.next()
+  if edge is :seam { _ = cutter.next() }
   cutter.next() else panic("there are 99 samples")
 }
 
 fn judge_one(left: [Int], outputs: [Int]) -> Verdict {
-  judge(left, second_stretch(), [Try { run_up: 7, outputs }], Rules { ..rules, first_run_up: 7 })
+  judge(left, stretch_with(:seam), [Try { run_up: 7, outputs }], Rules { ..rules, first_run_up: 7 })
 }
 
 test "a difference of just the tolerance is accepted, and one more is flagged" {
@@ -25,12 +26,12 @@ test "the largest and the smallest value don't wrap around and agree" {
 
 test "the run-up doubles until it's the longest, and only then is the seam flagged" {
   var tries = List<Try>()
-  while judge([0], second_stretch(), tries, rules) is :try_run_up(run_up) {
+  while judge([0], stretch_with(:seam), tries, rules) is :try_run_up(run_up) {
     tries.push(Try { run_up, outputs: [20 - run_up] })
   }
 
   expect tries.map(tried => tried.run_up) == [2, 4, 7]
-  expect judge([0], second_stretch(), tries, rules) == :flag(2, 13)
+  expect judge([0], stretch_with(:seam), tries, rules) == :flag(2, 13)
 }
 
 test "only a flat try that agrees leads straight to the longest run-up" {
@@ -41,13 +42,21 @@ test "only a flat try that agrees leads straight to the longest run-up" {
     ([5], [5, 5, 5], :accept(0)),
     ([5, 5], [7, 7, 7], :try_run_up(4)),
   )
-  expect judge(left, second_stretch(), [Try { run_up: 2, outputs }], rules) == verdict
-  expect judge([], second_stretch(), [Try { run_up: 2, outputs, check: left }], rules) == verdict
+  expect judge(left, stretch_with(:seam), [Try { run_up: 2, outputs }], rules) == verdict
+  expect judge([], stretch_with(:start), [Try { run_up: 2, outputs, check: left }], rules)
+    == verdict
+}
+
+test "a seam is compared with its neighbor, and a start with its check run" {
+  tries = [Try { run_up: 7, outputs: [5, 6], check: [5, 9] }]
+  only_longest = Rules { ..rules, first_run_up: 7 }
+  expect judge([5, 8], stretch_with(:seam), tries, only_longest) == :flag(0, 2)
+  expect judge([5, 8], stretch_with(:start), tries, only_longest) == :flag(0, 3)
 }
 
 test "a try that isn't needed is passed over, even if it agrees" {
   tries =
     [(2, [5, 5]), (7, [9, 9]), (4, [5, 6])].map(((run_up, outputs)) => Try { run_up, outputs })
-  expect judge([5, 5], second_stretch(), tries, rules) == :flag(1, 4)
-  expect judge([5, 7], second_stretch(), tries, rules) == :accept(2)
+  expect judge([5, 5], stretch_with(:seam), tries, rules) == :flag(1, 4)
+  expect judge([5, 7], stretch_with(:seam), tries, rules) == :accept(2)
 }
