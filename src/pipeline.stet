@@ -163,28 +163,25 @@ fn Pipeline.next_piece(edit self) -> (Piece, Text)? {
   // The list gives the whole of any gap before the piece, and only a real one.
   claim if result is some((piece, list_lines)) {
     spec first = old @report.end else piece.block.start
-    list_lines.bytes == report.gap_line(first, piece.block.start - 1) + report.seam_line(piece)
+    list_lines.bytes == report.gap_line(first, piece.block.start - 1) + report.unsettled_line(piece)
       and (every position in first..piece.block.start { not @was_recorded(position) })
       and (old @report.end is none or @was_recorded(first - 1))
   }
 
   // Wherever the recording runs on from one piece to the next, their seam is accepted or flagged.
-  // It's flagged only after the longest run-up that the user and the recording allow.
+  // With mirroring, so is every start.
   claim if result is some((piece, _)) {
-    spec start = piece.block.start
-    (piece.seam is :accepted(_) | :unsettled(_, _)) == @was_recorded(start - 1)
-      and if piece.seam is :unsettled(run_up, _) {
-        run_up == @source.cutter.lengths.max_run_up
-          or (not @source.cutter.lengths.mirror and not @was_recorded(start - run_up - 1))
-      }
+    spec is_start = not @was_recorded(piece.block.start - 1)
+    (piece.judgment?.edge == :seam) == not is_start
+      and (piece.judgment?.edge == :start) == (is_start and @source.cutter.lengths.mirror)
   }
 
-  // With mirroring, every start is accepted, or flagged after the longest run-up.
-  claim if result is some((piece, _)) {
+  // Either is flagged only after the longest run-up that the user and the recording allow.
+  claim if result is some((piece, _)) and piece.judgment is some(judgment) {
     spec lengths = @source.cutter.lengths
-    (piece.seam is :accepted_start(_) | :unsettled_start(_, _))
-        == (lengths.mirror and not @was_recorded(piece.block.start - 1))
-      and if piece.seam is :unsettled_start(run_up, _) { run_up == lengths.max_run_up }
+    judgment.decision is :accepted
+      or judgment.run_up == lengths.max_run_up
+      or (not lengths.mirror and not @was_recorded(piece.block.start - judgment.run_up - 1))
   }
 
   piece = try @stitcher.next_piece()

@@ -1,12 +1,18 @@
 // The list of gaps and of unsettled seams and starts, and the summary of a run.
-import ./stitcher { Piece }
+import ./stitcher { Judgment, Piece }
+import ./stretches { Edge }
 
 // Counts either the seams or the starts.
 type Tally { accepted: Int = 0, longest_accepted_run_up: Int = 0, unsettled: Int = 0 }
 
-fn Tally.accept(edit self, run_up: Int) {
-  @accepted += 1
-  @longest_accepted_run_up = max(@longest_accepted_run_up, run_up)
+fn Tally.count(edit self, judgment: Judgment) {
+  match judgment.decision {
+    :accepted => {
+      @accepted += 1
+      @longest_accepted_run_up = max(@longest_accepted_run_up, judgment.run_up)
+    }
+    :unsettled(_) => @unsettled += 1
+  }
 }
 
 fn Tally.summary(self, singular: Str, plural: Str) -> Text {
@@ -34,15 +40,19 @@ pub spec fn gap_line(first: Int, last: Int) -> [u8] {
   if first <= last { "gap {first} {last}\n".bytes } else { [] }
 }
 
-pub spec fn seam_line(piece: Piece) -> [u8] {
-  start = piece.block.start
-  match piece.seam {
-    :no_seam | :accepted(_) | :accepted_start(_) => []
-    :unsettled(run_up, difference) =>
-      "unsettled {start} difference {difference} run-up {run_up}\n".bytes
-    :unsettled_start(run_up, difference) =>
-      "unsettled-start {start} difference {difference} run-up {run_up}\n".bytes
+// The list's line for the piece's seam or start, if that's unsettled.
+pub spec fn unsettled_line(piece: Piece) -> [u8] {
+  judgment = piece.judgment else return []
+  :unsettled(difference) = judgment.decision else return []
+  (start, run_up) = (piece.block.start, judgment.run_up)
+  match judgment.edge {
+    :seam => "unsettled {start} difference {difference} run-up {run_up}\n".bytes
+    :start => "unsettled-start {start} difference {difference} run-up {run_up}\n".bytes
   }
+}
+
+spec fn is_unsettled(piece: Piece, edge: Edge) -> Bool {
+  piece.judgment is some(judgment) and judgment.edge == edge and judgment.decision is :unsettled(_)
 }
 
 // Counts the next piece, and returns the list's lines about how it joins the one before it.
@@ -50,10 +60,10 @@ pub fn Report.note(edit self, piece: Piece) -> Text {
   // Whatever positions the result skips are listed, and so is an unsettled seam or start. Nothing
   // else is.
   claim result.bytes
-    == gap_line(old @end else piece.block.start, piece.block.start - 1) + seam_line(piece)
+    == gap_line(old @end else piece.block.start, piece.block.start - 1) + unsettled_line(piece)
   claim @end == piece.block.start + piece.block.values.size
-  claim @seams.unsettled == old @seams.unsettled + Int(piece.seam is :unsettled(_, _))
-  claim @starts.unsettled == old @starts.unsettled + Int(piece.seam is :unsettled_start(_, _))
+  claim @seams.unsettled == old @seams.unsettled + Int(is_unsettled(piece, :seam))
+  claim @starts.unsettled == old @starts.unsettled + Int(is_unsettled(piece, :start))
 
   start = piece.block.start
   var lines = ""
@@ -62,17 +72,12 @@ pub fn Report.note(edit self, piece: Piece) -> Text {
     lines.add("gap {end} {start - 1}\n")
   }
 
-  match piece.seam {
-    :no_seam => {}
-    :accepted(run_up) => @seams.accept(run_up)
-    :unsettled(run_up, difference) => {
-      @seams.unsettled += 1
-      lines.add("unsettled {start} difference {difference} run-up {run_up}\n")
-    }
-    :accepted_start(run_up) => @starts.accept(run_up)
-    :unsettled_start(run_up, difference) => {
-      @starts.unsettled += 1
-      lines.add("unsettled-start {start} difference {difference} run-up {run_up}\n")
+  if piece.judgment is some(judgment) {
+    edit tally = if judgment.edge is :seam { @seams } else { @starts }
+    tally.count(judgment)
+    if judgment.decision is :unsettled(difference) {
+      word = if judgment.edge is :seam { "unsettled" } else { "unsettled-start" }
+      lines.add("{word} {start} difference {difference} run-up {judgment.run_up}\n")
     }
   }
 

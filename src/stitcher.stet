@@ -2,8 +2,8 @@
 // once their seams are decided. Runs may finish in any order.
 import ./filter { FilterFailed }
 import ./recording { Block, Position }
-import ./verdicts { Try, Rules, Verdict, agree, is_flat }
-import ./stretches { Feed, Length, Stretch }
+import ./verdicts { Decision, Try, Rules, Verdict, agree, is_flat }
+import ./stretches { Edge, Feed, Length, Stretch }
 
 // A guess is a rerun that's started before the other side of its seam is final, so it may not be
 // needed after all. A start has no other side, so all of its runs are needed.
@@ -29,16 +29,11 @@ pub spec fn Run.check_gave(self, values: [Int]) -> Bool {
     and every i, value in values { @check_outputs.get(@job.run_up / 2 + i) == value }
 }
 
-// How a piece joins the one before it, or else how its start was judged, if that was mirrored.
-pub type Seam =
-  | no_seam
-  | accepted(run_up: Length)
-  | unsettled(run_up: Length, difference: i128)
-  | accepted_start(run_up: Length)
-  | unsettled_start(run_up: Length, difference: i128)
+// What became of a seam or a mirrored start, and the run-up of the try that was written there.
+pub data Judgment { edge: Edge, run_up: Length, decision: Decision }
 
-// A stretch's share of the result.
-pub data Piece { block: Block, seam: Seam }
+// A stretch's share of the result. A start that isn't mirrored has no judgment.
+pub data Piece { block: Block, judgment: Judgment? }
 
 type Slot {
   stretch: Stretch,
@@ -56,7 +51,7 @@ type Slot {
 // Returns the index of the try that would be written, or else of the latest, if there's any.
 fn Slot.best(self) -> Size? {
   match @verdict {
-    :accept(chosen) | :flag(chosen, _) => chosen
+    :write(chosen, _) => chosen
     :try_run_up(_) => Size.of(@tries.size - 1)
   }
 }
@@ -213,11 +208,7 @@ pub fn Stitcher.next_piece(edit self) -> Piece? {
     any run in @runs {
       run.job.stretch == (old @slots)[0].stretch
         and run.gave(piece.block.start, piece.block.values + @left.values)
-        and match piece.seam {
-          :no_seam => true
-          :accepted(run_up) | :unsettled(run_up, _) => run_up == run.job.run_up
-          :accepted_start(run_up) | :unsettled_start(run_up, _) => run_up == run.job.run_up
-        }
+        and if piece.judgment is some(judgment) { judgment.run_up == run.job.run_up }
     }
   }
 
@@ -229,35 +220,27 @@ pub fn Stitcher.next_piece(edit self) -> Piece? {
       and any tried in (old @slots)[0].tries { tried.outputs == piece.block.values + @left.values }
   }
 
-  claim if result is some(piece) {
-    spec stretch = (old @slots)[0].stretch
-    (piece.seam is :accepted(_) | :unsettled(_, _)) == stretch.has_seam()
-      and (piece.seam is :accepted_start(_) | :unsettled_start(_, _)) == stretch.has_check()
+  claim if result is some(piece) { piece.judgment?.edge == (old @slots)[0].stretch.edge() }
+  claim if result is some(piece) and piece.judgment is some(judgment) {
+    judgment.decision is :accepted or judgment.run_up == (old @slots)[0].stretch.longest_run_up
   }
 
-  claim if result is some(piece) {
-    spec stretch = (old @slots)[0].stretch
-    match piece.seam {
-      :no_seam => not stretch.has_seam()
-      :accepted(_) => (old @left).values.size > 0
-        and (old @left).start == piece.block.start
-        and agree((old @left).values, piece.block.values + @left.values, @rules.tolerance)
-      :unsettled(run_up, _) => run_up == stretch.longest_run_up
-        and not agree((old @left).values, piece.block.values + @left.values, @rules.tolerance)
-      :accepted_start(_) => stretch.has_check()
-      :unsettled_start(run_up, _) => run_up == stretch.longest_run_up
-    }
+  // A seam is accepted just when the run that's written agrees with the one before it.
+  claim if result is some(piece) and piece.judgment is some(judgment) and judgment.edge is :seam {
+    spec written = piece.block.values + @left.values
+    (old @left).values.size > 0
+      and (old @left).start == piece.block.start
+      and (judgment.decision is :accepted) == agree((old @left).values, written, @rules.tolerance)
   }
 
   // A start is accepted just when the run that's written agrees with its own check run.
-  claim if result is some(piece) and (old @slots)[0].stretch.has_check() {
+  claim if result is some(piece) and piece.judgment is some(judgment) and judgment.edge is :start {
     spec written = piece.block.values + @left.values
     any tried in (old @slots)[0].tries {
-      (piece.seam is :accepted_start(_)) == agree(tried.check, written, @rules.tolerance)
+      (judgment.decision is :accepted) == agree(tried.check, written, @rules.tolerance)
         and any run in @runs {
           run.job.stretch == (old @slots)[0].stretch
-            and piece.seam is :accepted_start(run_up) | :unsettled_start(run_up, _)
-            and run.job.run_up == run_up
+            and run.job.run_up == judgment.run_up
             and run.gave(piece.block.start, written)
             and run.check_gave(tried.check)
         }
@@ -265,15 +248,16 @@ pub fn Stitcher.next_piece(edit self) -> Piece? {
   }
 
   // A flat try is accepted only with the longest run-up.
-  claim if result is some(piece) and piece.seam is :accepted(run_up) | :accepted_start(run_up) {
+  claim if result is some(piece) and piece.judgment is some(judgment) {
     spec stretch = (old @slots)[0].stretch
     spec compared = if stretch.has_check() { stretch.check_size } else { (old @left).values.size }
-    run_up == stretch.longest_run_up or not is_flat(piece.block.values + @left.values, compared)
+    judgment.run_up == stretch.longest_run_up
+      or not is_flat(piece.block.values + @left.values, compared)
   }
 
   // The harm: a join that isn't flagged never makes the trace jump by more than the tolerance.
   claim if result is some(piece) and (old @slots)[0].stretch.has_seam() {
-    piece.seam is :unsettled(_, _)
+    piece.judgment?.decision is some(:unsettled(_))
       or -@rules.tolerance <= piece.block.values[0] - (old @left).values[0] <= @rules.tolerance
   }
 
@@ -283,19 +267,13 @@ pub fn Stitcher.next_piece(edit self) -> Piece? {
     panic("a stretch doesn't follow the one before it")
   }
 
-  (chosen, seam): (Size, Seam) = match verdicts.judge(@left.values, stretch, slot.tries, @rules) {
-    :try_run_up(_) => return none
-    :accept(index) if stretch.has_check() => (index, :accepted_start(slot.tries[index].run_up))
-    :accept(index) => (index, :accepted(slot.tries[index].run_up))
-    :flag(index, difference) if stretch.has_check() =>
-      (index, :unsettled_start(slot.tries[index].run_up, difference))
-    :flag(index, difference) => (index, :unsettled(slot.tries[index].run_up, difference))
-  }
-
+  verdict = verdicts.judge(@left.values, stretch, slot.tries, @rules)
+  :write(chosen, decision) = verdict else return none
+  run_up = slot.tries[chosen].run_up
   var values = @slots.remove(0).tries[chosen].outputs
   @left = Block { start: stretch.own.end, values: values.split_off(stretch.own.size()) }
   Piece {
     block: Block { start: stretch.own.start, values },
-    seam: if stretch.has_seam() or stretch.has_check() { seam } else { :no_seam },
+    judgment: stretch.edge().map(edge => Judgment { edge, run_up, decision }),
   }
 }

@@ -21,11 +21,13 @@ fn Stitcher.answer(edit self, job: Job, value: Int) {
   @finish_job(job, List.filled(job.feed().size(), value), [])
 }
 
-fn Stitcher.pieces(edit self) -> List<(Int, Seam)> {
-  var found = List<(Int, Seam)>()
-  while @next_piece() is some(piece) { found.push((piece.block.values[0], piece.seam)) }
+fn Stitcher.pieces(edit self) -> List<(Int, Judgment?)> {
+  var found = List<(Int, Judgment?)>()
+  while @next_piece() is some(piece) { found.push((piece.block.values[0], piece.judgment)) }
   found
 }
+
+fn accepted(run_up: Length) -> Judgment { Judgment { edge: :seam, run_up, decision: :accepted } }
 
 test "a rerun that changes a stretch reopens the seam after it" {
   var stitcher = with_stretches(3, size: 2)
@@ -36,10 +38,10 @@ test "a rerun that changes a stretch reopens the seam after it" {
 
   stitcher.answer(jobs[0], 5)
   stitcher.answer(stitcher.expect_job(2, 2), 5)
-  expect stitcher.pieces() == [(5, :no_seam), (5, :accepted(2))]
+  expect stitcher.pieces() == [(5, none), (5, accepted(2))]
 
   stitcher.answer(stitcher.expect_job(4, 2), 6)
-  expect stitcher.pieces() == [(6, :unsettled(2, 1))]
+  expect stitcher.pieces() == [(6, Judgment { edge: :seam, run_up: 2, decision: :unsettled(1) })]
 }
 
 test "reruns don't take turns, and one that wasn't needed changes nothing" {
@@ -55,7 +57,7 @@ test "reruns don't take turns, and one that wasn't needed changes nothing" {
   wasted_ends_first = each(true, false)
   if wasted_ends_first { stitcher.answer(wasted, 9) }
   stitcher.answer(needed, 5)
-  expect stitcher.pieces() == [(5, :no_seam), (5, :accepted(2)), (5, :accepted(1))]
+  expect stitcher.pieces() == [(5, none), (5, accepted(2)), (5, accepted(1))]
   if not wasted_ends_first { stitcher.answer(wasted, 9) }
   expect stitcher.stretch_count() == 0 and stitcher.start_job() is none
 }
@@ -67,7 +69,7 @@ test "a guess that fails isn't retried, and only counts once it's known to be ne
   stitcher.answer(jobs[0], 5)
   stitcher.answer(jobs[1], 8)
   stitcher.answer(jobs[2], if is_needed { 6 } else { 5 })
-  expect stitcher.pieces() == [(5, :no_seam)]
+  expect stitcher.pieces() == [(5, none)]
 
   rerun = stitcher.expect_job(2, 2)
   guess = stitcher.expect_job(4, 2)
@@ -78,11 +80,11 @@ test "a guess that fails isn't retried, and only counts once it's known to be ne
   expect stitcher.blocking_failure() is none and stitcher.start_job() is none
 
   stitcher.answer(rerun, 5)
-  expect stitcher.next_piece()?.seam == :accepted(2) and stitcher.start_job() is none
+  expect stitcher.next_piece()?.judgment == accepted(2) and stitcher.start_job() is none
   if is_needed {
     expect stitcher.blocking_failure() == failure and stitcher.pieces() == []
   } else {
-    expect stitcher.blocking_failure() is none and stitcher.pieces() == [(5, :accepted(1))]
+    expect stitcher.blocking_failure() is none and stitcher.pieces() == [(5, accepted(1))]
   }
 }
 

@@ -10,10 +10,12 @@ pub data Rules { first_run_up: PositiveLength, tolerance: Tolerance }
 // `check` is what the check run made of the first of those, and is empty if there wasn't one.
 pub data Try { run_up: Length, outputs: List<Int>, check: List<Int> = [] }
 
-pub type Verdict =
-  | accept(index: Size)
-  | try_run_up(Length)
-  | flag(index: Size, difference: i128)  // The longest run-up is still this far off.
+pub type Decision =
+  | accepted
+  | unsettled(difference: i128)  // The longest run-up is still this far off.
+
+// Either the try at `index` is the one to write, or another is needed.
+pub type Verdict = write(index: Size, decision: Decision) | try_run_up(Length)
 
 pub spec fn agree(left: [Int], right: [Int], tolerance: Int) -> Bool {
   left.size <= right.size
@@ -83,14 +85,14 @@ pub fn judge(left: [Int], stretch: Stretch, tries: [Try], rules: Rules) -> Verdi
   spec longest = stretch.longest_run_up
   require tries.all(tried => tried.reference(left, stretch).size <= tried.outputs.size)
   claim match result {
-    :accept(chosen) => chosen < tries.size
+    :write(chosen, :accepted) => chosen < tries.size
       and tries[chosen].agrees(left, stretch, rules)
       and (tries[chosen].run_up == longest or not tries[chosen].is_flat(left, stretch))
       and is_needed(tries[chosen].run_up, left, stretch, tries, rules)
     :try_run_up(run_up) => run_up <= longest
       and (every tried in tries { tried.run_up != run_up })
       and is_needed(run_up, left, stretch, tries, rules)
-    :flag(chosen, difference) => chosen < tries.size
+    :write(chosen, :unsettled(difference)) => chosen < tries.size
       and difference > rules.tolerance
       and not tries[chosen].agrees(left, stretch, rules)
       and tries[chosen].run_up == longest
@@ -105,11 +107,14 @@ pub fn judge(left: [Int], stretch: Stretch, tries: [Try], rules: Rules) -> Verdi
     difference = largest_difference(reference, outputs)
     is_longest = run_up == stretch.longest_run_up
     if difference > rules.tolerance {
-      if is_longest { return :flag(index, difference) }
+      if is_longest { return :write(index, :unsettled(difference)) }
       run_up = min(2 * run_up, stretch.longest_run_up)
     } else {
       // Agreeing on a constant shows nothing, since many filters print one while they warm up.
-      if is_longest or not is_constant(outputs[..reference.size]) { return :accept(index) }
+      if is_longest or not is_constant(outputs[..reference.size]) {
+        return :write(index, :accepted)
+      }
+
       run_up = stretch.longest_run_up
     }
   }

@@ -16,12 +16,13 @@ fn judge_one(left: [Int], outputs: [Int]) -> Verdict {
 }
 
 test "a difference of just the tolerance is accepted, and one more is flagged" {
-  expect judge_one([5, 5], [6, 4, 99]) == :accept(0)
-  expect judge_one([5, 5], each([7, 5, 5], [5, 3, 5])) == :flag(0, 2)
+  expect judge_one([5, 5], [6, 4, 99]) == :write(0, :accepted)
+  expect judge_one([5, 5], each([7, 5, 5], [5, 3, 5])) == :write(0, :unsettled(2))
 }
 
 test "the largest and the smallest value don't wrap around and agree" {
-  expect judge_one([Int.max_value()], [Int.min_value()]) == :flag(0, 18_446_744_073_709_551_615)
+  expect judge_one([Int.max_value()], [Int.min_value()])
+    == :write(0, :unsettled(18_446_744_073_709_551_615))
 }
 
 test "the run-up doubles until it's the longest, and only then is the seam flagged" {
@@ -31,15 +32,15 @@ test "the run-up doubles until it's the longest, and only then is the seam flagg
   }
 
   expect tries.map(tried => tried.run_up) == [2, 4, 7]
-  expect judge([0], stretch_with(:seam), tries, rules) == :flag(2, 13)
+  expect judge([0], stretch_with(:seam), tries, rules) == :write(2, :unsettled(13))
 }
 
 test "only a flat try that agrees leads straight to the longest run-up" {
   (left, outputs, verdict): (List<Int>, List<Int>, Verdict) = each(
     ([5, 5], [5, 5, 9], :try_run_up(7)),
     ([4, 6], [5, 5, 9], :try_run_up(7)),
-    ([5, 5], [5, 6, 6], :accept(0)),
-    ([5], [5, 5, 5], :accept(0)),
+    ([5, 5], [5, 6, 6], :write(0, :accepted)),
+    ([5], [5, 5, 5], :write(0, :accepted)),
     ([5, 5], [7, 7, 7], :try_run_up(4)),
   )
   expect judge(left, stretch_with(:seam), [Try { run_up: 2, outputs }], rules) == verdict
@@ -50,13 +51,13 @@ test "only a flat try that agrees leads straight to the longest run-up" {
 test "a seam is compared with its neighbor, and a start with its check run" {
   tries = [Try { run_up: 7, outputs: [5, 6], check: [5, 9] }]
   only_longest = Rules { ..rules, first_run_up: 7 }
-  expect judge([5, 8], stretch_with(:seam), tries, only_longest) == :flag(0, 2)
-  expect judge([5, 8], stretch_with(:start), tries, only_longest) == :flag(0, 3)
+  expect judge([5, 8], stretch_with(:seam), tries, only_longest) == :write(0, :unsettled(2))
+  expect judge([5, 8], stretch_with(:start), tries, only_longest) == :write(0, :unsettled(3))
 }
 
 test "a try that isn't needed is passed over, even if it agrees" {
   tries =
     [(2, [5, 5]), (7, [9, 9]), (4, [5, 6])].map(((run_up, outputs)) => Try { run_up, outputs })
-  expect judge([5, 5], stretch_with(:seam), tries, rules) == :flag(1, 4)
-  expect judge([5, 7], stretch_with(:seam), tries, rules) == :accept(2)
+  expect judge([5, 5], stretch_with(:seam), tries, rules) == :write(1, :unsettled(4))
+  expect judge([5, 7], stretch_with(:seam), tries, rules) == :write(2, :accepted)
 }
