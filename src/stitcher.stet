@@ -38,7 +38,7 @@ pub data Piece { block: Block, judgment: Judgment? }
 type Slot {
   stretch: Stretch,
   tries: List<Try> = [],
-  // How the tries compare with the neighbor's best so far. Only the first slot's is final.
+  // How the tries compare with the neighbor's best so far. The first slot's neighbor is final.
   verdict: Verdict,
   // The run-ups that have been started. When the neighbor changes, so may the one that's wanted.
   started: List<Length> = [],
@@ -47,6 +47,7 @@ type Slot {
   claim every tried in @tries { tried.outputs.size == @stretch.kept().size() }
   claim every tried in @tries { tried.check.size == @stretch.check_size }
   claim every tried in @tries { tried.run_up <= @stretch.longest_run_up }
+  claim if @verdict is :write(chosen, _) { chosen < @tries.size }
 
 // Returns the index of the try that would be written, or else of the latest, if there's any.
 fn Slot.best(self) -> Size? {
@@ -60,6 +61,16 @@ fn Slot.best(self) -> Size? {
 fn Slot.best_overlap(self) -> [Int] {
   best = @best() else return []
   @tries[best].outputs[@stretch.own.size()..]
+}
+
+// Returns the left side of the seam at `index`. `first_left` is that of the first slot.
+fn left_of(slots: [Slot], index: Size, first_left: [Int]) -> [Int] {
+  if index == 0 { first_left } else { slots[index - 1].best_overlap() }
+}
+
+spec fn is_judged(slots: [Slot], index: Int, first_left: [Int], rules: Rules) -> Bool {
+  slot = slots[index]
+  slot.verdict.is_right(left_of(slots, index, first_left), slot.stretch, slot.tries, rules)
 }
 
 pub type Stitcher {
@@ -80,6 +91,8 @@ pub type Stitcher {
       }
     }
   }
+  // No verdict is out of date.
+  claim every index in 0..@slots.size { is_judged(@slots, index, @left.values, @rules) }
   claim every method except [finish_job] { @runs == old @runs }
   claim every method except [next_piece] { @left == old @left }
   claim every method { @rules == old @rules }
@@ -148,19 +161,36 @@ pub fn Stitcher.finish_job(edit self, job: Job, outputs: [Int], check_outputs: [
   check_run_up = job.check_feed()?.before else 0
   check = check_outputs[check_run_up..check_run_up + job.stretch.check_size]
   slot.tries.push(Try { run_up: job.run_up, outputs: kept, check })
-  @judge_from(index)
+  judge_from(edit @slots, index, @left.values, @rules)
 }
 
 // Judges the slot at `first` again, and then each one whose neighbor may have a new best try.
-fn Stitcher.judge_from(edit self, first: Size) {
-  claim @stretches() == (old self).stretches()
+fn judge_from(edit slots: [Slot], first: Size, first_left: [Int], rules: Rules) {
+  proved require every index in 0..slots.size {
+    index == first or index == first + 1 or is_judged(slots, index, first_left, rules)
+  }
 
-  for index in first..@slots.size {
-    left: [Int] = if index == 0 { @left.values } else { @slots[index - 1].best_overlap() }
-    verdict = verdicts.judge(left, @slots[index].stretch, @slots[index].tries, @rules)
-    was_best = @slots[index].best()
-    @slots[index].verdict = verdict
-    if index > first and @slots[index].best() == was_best { return }
+  claim every index in 0..slots.size { is_judged(slots, index, first_left, rules) }
+  claim every index, slot in slots {
+    slot.stretch == (old slots)[index].stretch and slot.tries == (old slots)[index].tries
+  }
+
+  for index in first..slots.size {
+    invariant every other, slot in slots {
+      slot.stretch == (old slots)[other].stretch and slot.tries == (old slots)[other].tries
+    }
+
+    invariant every other in 0..slots.size {
+      other == index
+        or (index == first and other == first + 1)
+        or is_judged(slots, other, first_left, rules)
+    }
+
+    left = left_of(slots, index, first_left)
+    verdict = verdicts.judge(left, slots[index].stretch, slots[index].tries, rules)
+    was_best = slots[index].best()
+    slots[index].verdict = verdict
+    if index > first and slots[index].best() == was_best { return }
   }
 }
 
@@ -184,9 +214,7 @@ pub fn Stitcher.blocking_failure(self) -> FilterFailed? {
   }
 
   slot = try @slots.first()
-  if slot.failures.is_empty() { return none }
-  verdict = verdicts.judge(@left.values, slot.stretch, slot.tries, @rules)
-  if verdict is :try_run_up(run_up) { slot.failures.get(run_up) } else { none }
+  if slot.verdict is :try_run_up(run_up) { slot.failures.get(run_up) } else { none }
 }
 
 // Removes the first stretch and returns its piece, unless it needs another run.
@@ -267,8 +295,7 @@ pub fn Stitcher.next_piece(edit self) -> Piece? {
     panic("a stretch doesn't follow the one before it")
   }
 
-  verdict = verdicts.judge(@left.values, stretch, slot.tries, @rules)
-  :write(chosen, decision) = verdict else return none
+  :write(chosen, decision) = slot.verdict else return none
   run_up = slot.tries[chosen].run_up
   var values = @slots.remove(0).tries[chosen].outputs
   @left = Block { start: stretch.own.end, values: values.split_off(stretch.own.size()) }

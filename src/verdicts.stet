@@ -63,6 +63,31 @@ pub spec fn is_needed(
   }
 }
 
+// This is the verdict that the rules give, on these tries.
+pub spec fn Verdict.is_right(
+  self,
+  left: [Int],
+  stretch: Stretch,
+  tries: [Try],
+  rules: Rules,
+) -> Bool {
+  longest = stretch.longest_run_up
+  match self {
+    :write(chosen, :accepted) => chosen < tries.size
+      and tries[chosen].agrees(left, stretch, rules)
+      and (tries[chosen].run_up == longest or not tries[chosen].is_flat(left, stretch))
+      and is_needed(tries[chosen].run_up, left, stretch, tries, rules)
+    :try_run_up(run_up) => run_up <= longest
+      and (every tried in tries { tried.run_up != run_up })
+      and is_needed(run_up, left, stretch, tries, rules)
+    :write(chosen, :unsettled(difference)) => chosen < tries.size
+      and difference > rules.tolerance
+      and not tries[chosen].agrees(left, stretch, rules)
+      and tries[chosen].run_up == longest
+      and is_needed(longest, left, stretch, tries, rules)
+  }
+}
+
 // Compares `left` with the start of `right`. Two Ints may differ by more than an Int holds.
 fn largest_difference(left: [Int], right: [Int]) -> i128 {
   require left.size <= right.size
@@ -82,22 +107,8 @@ fn largest_difference(left: [Int], right: [Int]) -> i128 {
 // `left` is what the stretch before this one made of their overlap, and only counts at a seam.
 // The tries may be in any order, and those that aren't needed can't change the result.
 pub fn judge(left: [Int], stretch: Stretch, tries: [Try], rules: Rules) -> Verdict {
-  spec longest = stretch.longest_run_up
   require tries.all(tried => tried.reference(left, stretch).size <= tried.outputs.size)
-  claim match result {
-    :write(chosen, :accepted) => chosen < tries.size
-      and tries[chosen].agrees(left, stretch, rules)
-      and (tries[chosen].run_up == longest or not tries[chosen].is_flat(left, stretch))
-      and is_needed(tries[chosen].run_up, left, stretch, tries, rules)
-    :try_run_up(run_up) => run_up <= longest
-      and (every tried in tries { tried.run_up != run_up })
-      and is_needed(run_up, left, stretch, tries, rules)
-    :write(chosen, :unsettled(difference)) => chosen < tries.size
-      and difference > rules.tolerance
-      and not tries[chosen].agrees(left, stretch, rules)
-      and tries[chosen].run_up == longest
-      and is_needed(longest, left, stretch, tries, rules)
-  }
+  claim result.is_right(left, stretch, tries, rules)
 
   var run_up: Length = min(rules.first_run_up, stretch.longest_run_up)
   while tries.find_where(tried => tried.run_up == run_up) is some(index) {
