@@ -15,9 +15,9 @@ import ./open_files
 import ./pipeline { Pipeline }
 import ./recording { position_limit }
 import ./report { Report }
-import ./verdicts { Rules, Tolerance }
 import ./source { ReadSize, Source }
 import ./stretches { Length, Lengths, PositiveLength }
+import ./verdicts { Rules, Tolerance }
 import ./workers { WorkerCount }
 
 // Filters a long recording in overlapping stretches. Lengths are in samples.

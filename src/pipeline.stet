@@ -9,10 +9,10 @@ import ./mirror
 import ./recording { BadLine, position_limit }
 import ./report { Report }
 import ./result_text
-import ./verdicts { Rules }
 import ./source { Source }
 import ./stitcher { Job, Piece, Stitcher }
 import ./stretches { Span }
+import ./verdicts { Rules }
 import ./workers { Batch, Board, WorkerCount }
 
 // Later stretches go ahead while an early one is rerun. This bounds how far, and so the memory.

@@ -3,7 +3,7 @@
 part proofs/recording
 
 import ./recent { Recent }
-import ./stretches { Length }
+import ./stretches { Length, Span }
 
 // Positions have at most 18 digits, so that sums of positions and lengths fit in an Int.
 pub const position_limit = 1_000_000_000_000_000_000
@@ -15,6 +15,10 @@ pub type Position = Int where -position_limit < it <= position_limit
 pub data Block { start: Position, values: List<Int> }
 
 pub fn Block.end(self) -> Int { @start + @values.size }
+
+pub spec fn Block.covers(self, span: Span) -> Bool {
+  @start == span.start and @values.size == span.size()
+}
 
 pub spec fn Block.has(self, position: Int, value: Int) -> Bool {
   @values.get(position - @start) == value

@@ -1,5 +1,4 @@
 import ./result_text
-import ./stretches { Span }
 
 fn parse_all(text: [u8]) -> List<Block> { parse_after([], text, repeats: 0).blocks }
 

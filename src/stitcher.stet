@@ -1,12 +1,12 @@
 // Holds the stretches that are being worked on, says which to run next, and gives them out in order
-// once their seams are decided. Runs may finish in any order.
+// once their seams and starts are decided. Runs may finish in any order.
 import ./filter { FilterFailed }
 import ./recording { Block, Position }
-import ./verdicts { Decision, Try, Rules, Verdict, agree, is_flat }
 import ./stretches { Edge, Feed, Length, Stretch }
+import ./verdicts { Decision, Rules, Try, Verdict, agree, is_flat }
 
 // A guess is a rerun that's started before the other side of its seam is final, so it may not be
-// needed after all. A start has no other side, so all of its runs are needed.
+// needed after all. A start has no neighbor, so all of its runs are needed.
 pub data Job { stretch: Stretch, run_up: Length, is_guess: Bool }
 
 pub fn Job.feed(self) -> Feed { @stretch.feed(@run_up) }
@@ -31,6 +31,20 @@ pub spec fn Run.check_gave(self, values: [Int]) -> Bool {
 
 // What became of a seam or a mirrored start, and the run-up of the try that was written there.
 pub data Judgment { edge: Edge, run_up: Length, decision: Decision }
+
+// A try is accepted just when it agrees with the other side. It's only flagged, or accepted though
+// it's flat, with the longest run-up.
+spec fn Judgment.is_fair(self, stretch: Stretch, tried: Try, left: [Int], tolerance: Int) -> Bool {
+  other_side: [Int] = match @edge {
+    :seam => left
+    :start => tried.check
+  }
+
+  @run_up == tried.run_up
+    and (@decision is :accepted) == agree(other_side, tried.outputs, tolerance)
+    and (@run_up == stretch.longest_run_up
+      or (@decision is :accepted and not is_flat(tried.outputs, other_side.size)))
+}
 
 // A stretch's share of the result. A start that isn't mirrored has no judgment.
 pub data Piece { block: Block, judgment: Judgment? }
@@ -82,20 +96,23 @@ pub type Stitcher {
   runs: ProofOnly<List<Run>> = proof_only([]),
 }
   claim every slot in @slots {
-    every tried in slot.tries {
-      any run in @runs {
-        run.job.stretch == slot.stretch
-          and run.job.run_up == tried.run_up
-          and run.gave(slot.stretch.own.start, tried.outputs)
-          and run.check_gave(tried.check)
-      }
-    }
+    every tried in slot.tries { @has_run(slot.stretch, tried) }
   }
   // No verdict is out of date.
   claim every index in 0..@slots.size { is_judged(@slots, index, @left.values, @rules) }
   claim every method except [finish_job] { @runs == old @runs }
   claim every method except [next_piece] { @left == old @left }
   claim every method { @rules == old @rules }
+
+// The try has just what the filter printed for this stretch, with the try's run-up.
+spec fn Stitcher.has_run(self, stretch: Stretch, tried: Try) -> Bool {
+  any run in @runs {
+    run.job.stretch == stretch
+      and run.job.run_up == tried.run_up
+      and run.gave(stretch.own.start, tried.outputs)
+      and run.check_gave(tried.check)
+  }
+}
 
 pub fn Stitcher.new(rules: Rules) -> Stitcher { Stitcher { rules } }
 
@@ -219,74 +236,34 @@ pub fn Stitcher.blocking_failure(self) -> FilterFailed? {
 
 // Removes the first stretch and returns its piece, unless it needs another run.
 pub fn Stitcher.next_piece(edit self) -> Piece? {
-  // The piece has one value for each of the stretch's own samples, at the same positions.
+  claim if result is none { self == old self }
+  claim if result is not none {
+    @slots == (old @slots)[1..] and @stretches() == (old self).stretches()[1..]
+  }
+
+  // The piece has one value for each of the stretch's own samples, and `left` has the overlap for
+  // the next seam. Every seam and mirrored start is judged, and a seam has something to compare.
   claim if result is some(piece) {
     spec stretch = (old @slots)[0].stretch
-    piece.block.start == stretch.own.start
-      and piece.block.values.size == stretch.own.size()
-      and @slots == (old @slots)[1..]
+    piece.block.covers(stretch.own)
+      and @left.covers(stretch.overlap)
+      and piece.judgment?.edge == stretch.edge()
+      and if stretch.has_seam() {
+        (old @left).start == piece.block.start and (old @left).values.size > 0
+      }
   }
 
-  claim if result is not none { @stretches() == (old self).stretches()[1..] }
-  claim if result is none { self == old self }
-
-  // Each value is the filter's output for the sample at the same position. They all come from one
-  // run, whose run-up is the one that's reported.
+  // Both come from one try, so each value is the filter's output for the sample at the same
+  // position. That's also the try that was judged.
   claim if result is some(piece) {
-    any run in @runs {
-      run.job.stretch == (old @slots)[0].stretch
-        and run.gave(piece.block.start, piece.block.values + @left.values)
-        and if piece.judgment is some(judgment) { judgment.run_up == run.job.run_up }
-    }
-  }
-
-  // The next seam is judged over the whole overlap, against the very run that supplied this piece.
-  claim if result is some(piece) {
-    spec overlap = (old @slots)[0].stretch.overlap
-    @left.start == piece.block.start + piece.block.values.size
-      and @left.values.size == overlap.end - overlap.start
-      and any tried in (old @slots)[0].tries { tried.outputs == piece.block.values + @left.values }
-  }
-
-  claim if result is some(piece) { piece.judgment?.edge == (old @slots)[0].stretch.edge() }
-  claim if result is some(piece) and piece.judgment is some(judgment) {
-    judgment.decision is :accepted or judgment.run_up == (old @slots)[0].stretch.longest_run_up
-  }
-
-  // A seam is accepted just when the run that's written agrees with the one before it.
-  claim if result is some(piece) and piece.judgment is some(judgment) and judgment.edge is :seam {
-    spec written = piece.block.values + @left.values
-    (old @left).values.size > 0
-      and (old @left).start == piece.block.start
-      and (judgment.decision is :accepted) == agree((old @left).values, written, @rules.tolerance)
-  }
-
-  // A start is accepted just when the run that's written agrees with its own check run.
-  claim if result is some(piece) and piece.judgment is some(judgment) and judgment.edge is :start {
-    spec written = piece.block.values + @left.values
-    any tried in (old @slots)[0].tries {
-      (judgment.decision is :accepted) == agree(tried.check, written, @rules.tolerance)
-        and any run in @runs {
-          run.job.stretch == (old @slots)[0].stretch
-            and run.job.run_up == judgment.run_up
-            and run.gave(piece.block.start, written)
-            and run.check_gave(tried.check)
+    spec slot = (old @slots)[0]
+    any tried in slot.tries {
+      tried.outputs == piece.block.values + @left.values
+        and @has_run(slot.stretch, tried)
+        and if piece.judgment is some(judgment) {
+          judgment.is_fair(slot.stretch, tried, (old @left).values, @rules.tolerance)
         }
     }
-  }
-
-  // A flat try is accepted only with the longest run-up.
-  claim if result is some(piece) and piece.judgment is some(judgment) {
-    spec stretch = (old @slots)[0].stretch
-    spec compared = if stretch.has_check() { stretch.check_size } else { (old @left).values.size }
-    judgment.run_up == stretch.longest_run_up
-      or not is_flat(piece.block.values + @left.values, compared)
-  }
-
-  // The harm: a join that isn't flagged never makes the trace jump by more than the tolerance.
-  claim if result is some(piece) and (old @slots)[0].stretch.has_seam() {
-    piece.judgment?.decision is some(:unsettled(_))
-      or -@rules.tolerance <= piece.block.values[0] - (old @left).values[0] <= @rules.tolerance
   }
 
   slot = try @slots.first()

@@ -18,6 +18,9 @@ pub type Decision =
 pub type Verdict = write(index: Size, decision: Decision) | try_run_up(Length)
 
 pub spec fn agree(left: [Int], right: [Int], tolerance: Int) -> Bool {
+  // The harm: where two sides agree, the trace never jumps by more than the tolerance.
+  claim if result and left.size > 0 { -tolerance <= right[0] - left[0] <= tolerance }
+
   left.size <= right.size
     and every i in 0..left.size { -tolerance <= left[i] - right[i] <= tolerance }
 }
