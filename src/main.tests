@@ -27,23 +27,42 @@ fn print_sums(values: [Int]) -> u8 {
 const sample_recording = "1 1\n2 2\n3 3\n4 4\n5 5\n6 6\n9 10\n10 20\n"
 const sums_of_three = "1 1\n2 3\n3 6\n4 9\n5 12\n6 15\n9 10\n10 30\n"
 
-fn with_tool(scene: fn()) {
-  scenarios.run(
-    main,
-    autostart: false,
-    files: [("in", sample_recording)],
-    other_programs: moving_sum,
-    scene,
-  )
+// Runs `scene` on a machine that has `sample_recording` in the file "in". Every other program there
+// is `filter`. With a `read_size`, the command reads its recording that much at a time.
+fn with_tool(
+  filter: concurrent fn(Str) -> u8 = moving_sum,
+  read_size: ReadSize? = none,
+  scene: fn(),
+) {
+  files: List<(Str, [u8])> = [("in", sample_recording)]
+  if read_size is some(size) {
+    scenarios.run(
+      () => main_reading(size),
+      autostart: false,
+      files: files,
+      other_programs: filter,
+      scene,
+    )
+  } else {
+    scenarios.run(main, autostart: false, files: files, other_programs: filter, scene)
+  }
 }
 
 fn main_reading(read_size: ReadSize) -> u8 {
   run_and_report(cli.read<Options>("seamless") catch e { return cli.report(e) }, read_size)
 }
 
-// Like `with_tool`, but the command reads its recording a little at a time.
-fn with_small_reads(read_size: ReadSize, scene: fn()) {
-  scenarios.run(() => main_reading(read_size), autostart: false, other_programs: moving_sum, scene)
+const out_of_order = "the position isn't after the one before it"
+const not_a_repeat = "the position isn't after the one before it, and no earlier line has it"
+const not_a_sample = "expected a position and a value, both integers of 64 bits"
+const too_long = "the line is far too long to be a sample"
+const cut_short = "it has no line feed, so it may be cut short"
+
+fn refused_at(line_number: Int, problem: Str) -> CommandResult {
+  CommandResult {
+    exit_code: 2,
+    stderr: "seamless: line {line_number} of the recording: {problem}\n",
+  }
 }
 
 fn expect_as_in_model(case: Case, jobs: Int) {
@@ -145,7 +164,7 @@ test "no spike is lost to a warm-up that the longest run-up covers" (
   }
 
   lengths = "--stretch {3 * stretch} --overlap {1 + extra_overlap} --run-up {run_up}"
-  scenarios.run(main, autostart: false, other_programs: _ => warming_copy(warm_up), () => {
+  with_tool(filter: _ => warming_copy(warm_up), () => {
     ran = run_command("-o out -j {jobs} {lengths} --max-run-up {warm_up} warm", input: recording)
     expect ran.exit_code == 0 and read_file("out") == uncut
   })
@@ -161,31 +180,29 @@ fn picky_sum(needed: [List<Int>], misbehavior: Misbehavior) -> u8 {
   if misbehavior is :exit_with_error { 7 } else { 0 }
 }
 
-test "whatever a filter does on runs that the model doesn't make, they match it" (
+test "the result and the list match the model, whatever a filter does on runs that aren't needed" (
   case: Case,
   jobs: model.Small,
   misbehavior: Misbehavior,
 ) with scenarios {
   needed = case.expected().feeds
-  scenarios.run(
-    main,
-    autostart: false,
-    other_programs: _ => picky_sum(needed, misbehavior),
-    () => expect_as_in_model(case, jobs),
-  )
+  with_tool(filter: _ => picky_sum(needed, misbehavior), () => expect_as_in_model(case, jobs))
 }
 
 // The model's lines have up to 7 bytes, so an excerpt has from one line to a few.
 type FewBytes = Int where 7 <= it <= 24
 type FewExcerpts = Int where 1 <= it <= 3
 
-test "they match the model when seams, gaps and reruns straddle reads" (
+test "the result and the list match the model when seams, gaps and reruns straddle reads" (
   case: Case,
   jobs: model.Small,
   excerpts: FewExcerpts,
   bytes_per_excerpt: FewBytes,
 ) with scenarios {
-  with_small_reads(ReadSize { excerpts, bytes_per_excerpt }, () => expect_as_in_model(case, jobs))
+  with_tool(
+    read_size: ReadSize { excerpts, bytes_per_excerpt },
+    () => expect_as_in_model(case, jobs),
+  )
 }
 
 test "with --mirror, every sample that's fed is the model's, wherever a read ends" (
@@ -197,26 +214,21 @@ test "with --mirror, every sample that's fed is the model's, wherever a read end
   var case = copy drawn
   case.mirror = true
   needed = case.expected().feeds
-  scenarios.run(
-    () => main_reading(ReadSize { excerpts, bytes_per_excerpt }),
-    autostart: false,
-    other_programs: _ => picky_sum(needed, :exit_with_error),
+  with_tool(
+    filter: _ => picky_sum(needed, :exit_with_error),
+    read_size: ReadSize { excerpts, bytes_per_excerpt },
     () => expect_as_in_model(case, jobs),
   )
 }
 
 test "a bad line in a later read has its own number, and leaves no partial result" with scenarios {
   read_size = ReadSize { excerpts: each(1, 2), bytes_per_excerpt: each(6, 8, 12) }
-  (line, problem) = each(
-    ("5 0", "the position isn't after the one before it"),
-    ("6 x", "expected a position and a value, both integers of 64 bits"),
-    ("6 1234567890", "the line is far too long to be a sample"),
-  )
-  with_small_reads(read_size, () => {
+  (line, problem) = each(("5 0", out_of_order), ("6 x", not_a_sample), ("6 1234567890", too_long))
+  with_tool(read_size: read_size, () => {
     write_file("out", "earlier")
     recording = "1 1\n\n2 2\r\n3 3\n# a\n4 4\n5 5\n# b\n# c\n{line}\n7 7\n"
     expect run_command("-o out -j 1 --stretch 1 --overlap 1 sum 1", input: recording)
-      == CommandResult { exit_code: 2, stderr: "seamless: line 10 of the recording: {problem}\n" }
+      == refused_at(10, problem)
     expect read_file("out") == "earlier"
   })
 }
@@ -233,7 +245,7 @@ test "--jobs filters run at once, and no more" with scenarios {
 
 test "starts run in parallel, and their check runs count toward --jobs" with scenarios {
   (jobs, seconds) = each((1, 120), (2, 60), (3, 40), (6, 20))
-  scenarios.run(main, autostart: false, other_programs: slow_copy, () => {
+  with_tool(filter: slow_copy, () => {
     started = Clock.monotonic()
     command = "-o out -j {jobs} --mirror --run-up 2 --timeout 15s slow"
     ran = run_command(command, input: "0 0\n2 0\n4 0\n6 0\n8 0\n10 0\n")
@@ -286,7 +298,7 @@ fn count_lines(_program: Str) -> u8 {
 test "either run-up may be given alone, beyond the other's default" with scenarios {
   recording = List.filled_by(8, index => "{index + 1} {index + 1}0\n").join("")
   lengths = "--stretch 4 --overlap 1"
-  scenarios.run(main, autostart: false, other_programs: count_lines, () => {
+  with_tool(filter: count_lines, () => {
     short = run_command("-o out {lengths} --max-run-up 3 count", input: recording)
     expect short.exit_code == 1 and short.stdout == "unsettled 5 difference 1 run-up 3\n"
 
@@ -334,19 +346,12 @@ test "a recording with no samples is refused, and leaves the earlier result alon
 test "a bad recording leaves the earlier result alone" with scenarios {
   with_tool(() => {
     write_file("out", "earlier")
-    expect run_command("-o out sum 1", input: "1 1\n1 2\n") == CommandResult {
-      exit_code: 2,
-      stderr: "seamless: line 2 of the recording: the position isn't after the one before it\n",
-    }
+    expect run_command("-o out sum 1", input: "1 1\n1 2\n") == refused_at(2, out_of_order)
 
     expect run_command("-i missing -o out sum 1")
       == CommandResult { exit_code: 2, stderr: "seamless: \"missing\": no such file or folder\n" }
     expect read_file("out") == "earlier"
   })
-}
-
-fn cut_short_at(line_number: Int) -> CommandResult {
-  refused_at(line_number, "it has no line feed, so it may be cut short")
 }
 
 test "a recording that's cut short is refused, and leaves the earlier result alone" with scenarios {
@@ -355,8 +360,8 @@ test "a recording that's cut short is refused, and leaves the earlier result alo
   with_tool(() => {
     write_file("out", "1 7\n5 8\n")
     write_file("cut", recording)
-    expect run_command("-o out sum 1", input: recording) == cut_short_at(line_number)
-    expect run_command("-i cut -o out sum 1") == cut_short_at(line_number)
+    expect run_command("-o out sum 1", input: recording) == refused_at(line_number, cut_short)
+    expect run_command("-i cut -o out sum 1") == refused_at(line_number, cut_short)
     expect read_file("out") == "1 7\n5 8\n"
 
     again = run_command("-i out -o again sum 1")
@@ -373,7 +378,7 @@ test "wherever a recording is cut, and a read ends, only whole lines give values
   lines = recording.split('\n').list()
   last_word = lines[lines.size - 1].words().first() else "#"
   samples = ["1 10\n", "", "", "2 -200\n", "", "3 30\n", "", "4 4000\n"]
-  with_small_reads(read_size, () => {
+  with_tool(read_size: read_size, () => {
     write_file("out", "earlier")
     ran = run_command("-o out --stretch 1 --overlap 1 sum 1", input: recording)
     if recording.is_empty() {
@@ -381,7 +386,7 @@ test "wherever a recording is cut, and a read ends, only whole lines give values
     } else if last_word.starts_with("#") {
       expect ran.exit_code == 0 and read_file("out") == samples[..lines.size - 1].join("")
     } else {
-      expect ran == cut_short_at(lines.size) and read_file("out") == "earlier"
+      expect ran == refused_at(lines.size, cut_short) and read_file("out") == "earlier"
     }
   })
 }
@@ -389,13 +394,9 @@ test "wherever a recording is cut, and a read ends, only whole lines give values
 test "a bad line is reported before a later one that's cut short, wherever a read ends"
     with scenarios {
   read_size = ReadSize { excerpts: each(1, 2, 32), bytes_per_excerpt: each(4..=16) }
-  (line, problem) = each(
-    ("2 0", "the position isn't after the one before it"),
-    ("3 x", "expected a position and a value, both integers of 64 bits"),
-  )
-  with_small_reads(read_size, () => {
-    expect run_command("-o out sum 1", input: "1 1\n2 2\n{line}\n4 4")
-      == CommandResult { exit_code: 2, stderr: "seamless: line 3 of the recording: {problem}\n" }
+  (line, problem) = each(("2 0", out_of_order), ("3 x", not_a_sample))
+  with_tool(read_size: read_size, () => {
+    expect run_command("-o out sum 1", input: "1 1\n2 2\n{line}\n4 4") == refused_at(3, problem)
   })
 }
 
@@ -438,16 +439,6 @@ test "--repeats may reach across nearly all positions" with scenarios {
   })
 }
 
-const out_of_order = "the position isn't after the one before it"
-const not_a_repeat = "the position isn't after the one before it, and no earlier line has it"
-
-fn refused_at(line_number: Int, problem: Str) -> CommandResult {
-  CommandResult {
-    exit_code: 2,
-    stderr: "seamless: line {line_number} of the recording: {problem}\n",
-  }
-}
-
 test "only a whole line that repeats a recent position is skipped, wherever a read ends"
     with scenarios {
   read_size = ReadSize { excerpts: each(1, 2, 32), bytes_per_excerpt: each(6, 12, 16, 64) }
@@ -456,14 +447,10 @@ test "only a whole line that repeats a recent position is skipped, wherever a re
     (0, "1 10\n2 20\n2 20\n3 30\n", refused_at(3, out_of_order)),
     (3, "1 1\n2 2\n6 6\n4 4\n7 7\n", refused_at(4, not_a_repeat)),
     (3, "5 5\n5 5\n4 4\n", refused_at(3, not_a_repeat)),
-    (5, "1 10\n2 20\n2 2", cut_short_at(3)),
-    (
-      5,
-      "1 1\n1 1\n1 x\n",
-      refused_at(3, "expected a position and a value, both integers of 64 bits"),
-    ),
+    (5, "1 10\n2 20\n2 2", refused_at(3, cut_short)),
+    (5, "1 1\n1 1\n1 x\n", refused_at(3, not_a_sample)),
   )
-  with_small_reads(read_size, () => {
+  with_tool(read_size: read_size, () => {
     write_file("out", "earlier")
     expect run_command("-o out --repeats {repeats} sum 1", input: recording) == refusal
     expect read_file("out") == "earlier"
@@ -479,10 +466,9 @@ test "repeats change nothing that's fed, written or listed, wherever a read ends
 ) with scenarios {
   expected = case.expected()
   (recording, count) = case.repeating(reach * reach)
-  scenarios.run(
-    () => main_reading(ReadSize { excerpts, bytes_per_excerpt }),
-    autostart: false,
-    other_programs: _ => picky_sum(expected.feeds, :exit_with_error),
+  with_tool(
+    filter: _ => picky_sum(expected.feeds, :exit_with_error),
+    read_size: ReadSize { excerpts, bytes_per_excerpt },
     () => {
       arguments = "-j {jobs} {case.arguments()}"
       ran = run_command("-o out --repeats {reach * reach} {arguments}", input: recording)
@@ -517,7 +503,7 @@ test "each line is kept, skipped or refused as in the model, wherever a read end
     positions.push(position)
   }
 
-  with_small_reads(ReadSize { excerpts, bytes_per_excerpt }, () => {
+  with_tool(read_size: ReadSize { excerpts, bytes_per_excerpt }, () => {
     // With such short lengths, a repeat's first value has often been forgotten.
     lengths = "--stretch 1 --overlap 1 --max-run-up 1"
     ran = run_command("-o out -j 1 --repeats {repeats} {lengths} sum 1", input: recording)
@@ -547,8 +533,8 @@ test "of any bad lines, the first is reported, wherever a read ends" (
       :sample => ("{index} 5", none)
       :comment => ("#", none)
       :step_back => ("-2 5", out_of_order)
-      :garbage => ("x y", "expected a position and a value, both integers of 64 bits")
-      :long_line => ("7".repeat(bytes_per_excerpt), "the line is far too long to be a sample")
+      :garbage => ("x y", not_a_sample)
+      :long_line => ("7".repeat(bytes_per_excerpt), too_long)
     }
 
     recording.add("{line}\n")
@@ -556,11 +542,11 @@ test "of any bad lines, the first is reported, wherever a read ends" (
   }
 
   if is_cut_short {
-    refusals.push(cut_short_at(recording.count("\n") + 1))
+    refusals.push(refused_at(recording.count("\n") + 1, cut_short))
     recording.add("99 5")
   }
 
-  with_small_reads(ReadSize { excerpts, bytes_per_excerpt }, () => {
+  with_tool(read_size: ReadSize { excerpts, bytes_per_excerpt }, () => {
     ran = run_command("-o out --repeats {repeats} sum 1", input: recording)
     if refusals.first() is some(first) {
       expect ran.exit_code == 2 and ran.stderr == first.stderr
@@ -627,7 +613,7 @@ const twelve_samples = List.filled_by(12, position => "{position} {position}\n")
 test "a rerun that fails only ends the run if it was needed, for any number of jobs"
     with scenarios {
   command = "-o out -j {each(1..=4)} {fussy_lengths} fussy"
-  scenarios.run(main, autostart: false, other_programs: fussy_copy, () => {
+  with_tool(filter: fussy_copy, () => {
     expect run_command(command, input: twelve_samples).exit_code == 0
     expect read_file("out") == twelve_samples
 
@@ -643,7 +629,7 @@ test "a rerun that fails only ends the run if it was needed, for any number of j
 
 test "a rerun that hangs isn't waited for if it wasn't needed" with scenarios {
   command = "-i in -o out -j {each(1..=4)} {fussy_lengths} stuck"
-  scenarios.run(main, autostart: false, other_programs: fussy_copy, () => {
+  with_tool(filter: fussy_copy, () => {
     write_file("in", twelve_samples)
     expect start_command(command).wait_for_exit(5s) == 0
     expect read_file("out") == twelve_samples
@@ -670,10 +656,9 @@ test "whatever goes wrong, in any mix, the run ends as it does with one job" (
   failing = failing_runs.first_items(2).map(run => feeds[run % feeds.size])
   var lines = case.recording().lines().map(line => "{line}\n")
   if bad_line_at is some(at) { lines.insert(lines.size - at % lines.size, "x y\n") }
-  scenarios.run(
-    () => main_reading(ReadSize { excerpts, bytes_per_excerpt }),
-    autostart: false,
-    other_programs: _ => failing_sum(failing),
+  with_tool(
+    filter: _ => failing_sum(failing),
+    read_size: ReadSize { excerpts, bytes_per_excerpt },
     () => {
       write_file("in", lines.join(""))
       endings = [1, 1 + jobs].map(count => {
@@ -691,10 +676,9 @@ test "whatever goes wrong, in any mix, the run ends as it does with one job" (
 
 test "a failure that one job would meet doesn't wait for more of the recording" with scenarios {
   (jobs, sample) = (each(1, 2, 8), each(1, 3))
-  scenarios.run(
-    () => main_reading(ReadSize { excerpts: 1, bytes_per_excerpt: 4 }),
-    autostart: false,
-    other_programs: _ => failing_sum([[sample]]),
+  with_tool(
+    filter: _ => failing_sum([[sample]]),
+    read_size: ReadSize { excerpts: 1, bytes_per_excerpt: 4 },
     () => {
       process = start_command("-o out -j {jobs} sum 1")
       process.type_text("1 1\n3 3\n5 5\n")
@@ -716,7 +700,7 @@ test "both runs of each try of a start are needed, up to the one that's written"
   (run_up, hangs) = (each(1, 3, 5, 6, 11), each(false, true))
   command = "-o out -j {each(1, 4)} --mirror --run-up 3 --max-run-up 11 --timeout 5s"
   reason = if hangs { "it timed out" } else { "it exited with code 9" }
-  scenarios.run(main, autostart: false, other_programs: _ => balking_sum(run_up + 1, hangs), () => {
+  with_tool(filter: _ => balking_sum(run_up + 1, hangs), () => {
     write_file("out", "earlier")
     ran = run_command("{command} sum 6", input: "1 1\n3 7\n")
     expect ran.exit_code == 3 and read_file("out") == "earlier"
