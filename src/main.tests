@@ -7,21 +7,8 @@ import server/scenarios {
   CommandResult, check_all_or_nothing, read_file, run_command, start_command, write_file,
 }
 import ./model { Case }
-
-// Stands in for the filter "sum N [AHEAD]", which adds up the latest N samples and the next AHEAD.
-fn moving_sum(_program: Str) -> u8 {
-  print_sums(fed_values() catch _ { return 1 })
-}
-
-fn fed_values() -> List<Int> {
-  io.read_stdin().lines().map(line => line.to_int() else panic("a filter is fed integers"))
-}
-
-fn print_sums(values: [Int]) -> u8 {
-  numbers = Env.args().map(word => word.to_int() else panic("sum takes numbers"))
-  _ = tasks.sleep(100ms * values.sum().floor_mod(7))  // This makes runs end out of order.
-  for sum in model.sums(values, numbers[0], numbers.get(1) else 0) { Console.print("{sum}") }
-  0
+import ./end_to_end/common {
+  FewBytes, FewExcerpts, fed_values, moving_sum, picky_sum, print_sums, Misbehavior,
 }
 
 const sample_recording = "1 1\n2 2\n3 3\n4 4\n5 5\n6 6\n9 10\n10 20\n"
@@ -29,7 +16,7 @@ const sums_of_three = "1 1\n2 3\n3 6\n4 9\n5 12\n6 15\n9 10\n10 30\n"
 
 // Runs `scene` on a machine that has `sample_recording` in the file "in". Every other program there
 // is `filter`. With a `read_size`, the command reads its recording that much at a time.
-fn with_tool(
+pub fn with_tool(
   filter: concurrent fn(Str) -> u8 = moving_sum,
   read_size: ReadSize? = none,
   scene: fn(),
@@ -50,19 +37,6 @@ fn with_tool(
 
 fn main_reading(read_size: ReadSize) -> u8 {
   run_and_report(cli.read<Options>("seamless") catch e { return cli.report(e) }, read_size)
-}
-
-const out_of_order = "the position isn't after the one before it"
-const not_a_repeat = "the position isn't after the one before it, and no earlier line has it"
-const not_a_sample = "expected a position and a value, both integers of 64 bits"
-const too_long = "the line is far too long to be a sample"
-const cut_short = "it has no line feed, so it may be cut short"
-
-fn refused_at(line_number: Int, problem: Str) -> CommandResult {
-  CommandResult {
-    exit_code: 2,
-    stderr: "seamless: line {line_number} of the recording: {problem}\n",
-  }
 }
 
 fn expect_as_in_model(case: Case, jobs: Int) {
@@ -170,16 +144,6 @@ test "no spike is lost to a warm-up that the longest run-up covers" (
   })
 }
 
-type Misbehavior = hang | exit_with_error | print_nothing
-
-// Like `moving_sum`, but misbehaves on any input that isn't one of the `needed`.
-fn picky_sum(needed: [List<Int>], misbehavior: Misbehavior) -> u8 {
-  values = fed_values() catch _ { return 1 }
-  if needed.has(values) { return print_sums(values) }
-  if misbehavior is :hang { _ = tasks.sleep(forever) }
-  if misbehavior is :exit_with_error { 7 } else { 0 }
-}
-
 test "the result and the list match the model, whatever a filter does on runs that aren't needed" (
   case: Case,
   jobs: model.Small,
@@ -188,10 +152,6 @@ test "the result and the list match the model, whatever a filter does on runs th
   needed = case.expected().feeds
   with_tool(filter: _ => picky_sum(needed, misbehavior), () => expect_as_in_model(case, jobs))
 }
-
-// The model's lines have up to 7 bytes, so an excerpt has from one line to a few.
-type FewBytes = Int where 7 <= it <= 24
-type FewExcerpts = Int where 1 <= it <= 3
 
 test "the result and the list match the model when seams, gaps and reruns straddle reads" (
   case: Case,
@@ -219,18 +179,6 @@ test "with --mirror, every sample that's fed is the model's, wherever a read end
     read_size: ReadSize { excerpts, bytes_per_excerpt },
     () => expect_as_in_model(case, jobs),
   )
-}
-
-test "a bad line in a later read has its own number, and leaves no partial result" with scenarios {
-  read_size = ReadSize { excerpts: each(1, 2), bytes_per_excerpt: each(6, 8, 12) }
-  (line, problem) = each(("5 0", out_of_order), ("6 x", not_a_sample), ("6 1234567890", too_long))
-  with_tool(read_size: read_size, () => {
-    write_file("out", "earlier")
-    recording = "1 1\n\n2 2\r\n3 3\n# a\n4 4\n5 5\n# b\n# c\n{line}\n7 7\n"
-    expect run_command("-o out -j 1 --stretch 1 --overlap 1 sum 1", input: recording)
-      == refused_at(10, problem)
-    expect read_file("out") == "earlier"
-  })
 }
 
 test "--jobs filters run at once, and no more" with scenarios {
@@ -322,237 +270,6 @@ test "the recording may be standard input" with scenarios {
   with_tool(() => {
     expect run_command("-o out sum 1", input: "7 70\n").exit_code == 0
     expect read_file("out") == "7 70\n"
-  })
-}
-
-const no_samples = CommandResult {
-  exit_code: 2,
-  stderr: "seamless: the recording has no samples\n",
-}
-
-test "a recording with no samples is refused, and leaves the earlier result alone" with scenarios {
-  recording = each("", "# no data today\n\n", " \r\n#")
-  command = "-o out {each("", "-i empty ")}{each("", "--mirror ", "--repeats 5 ")}sum 1"
-  with_tool(() => {
-    write_file("empty", recording)
-    expect run_command(command, input: recording) == no_samples and read_file("out") is none
-
-    write_file("out", "1 7\n5 8\n")
-    expect run_command(command, input: recording) == no_samples
-    expect read_file("out") == "1 7\n5 8\n"
-  })
-}
-
-test "a bad recording leaves the earlier result alone" with scenarios {
-  with_tool(() => {
-    write_file("out", "earlier")
-    expect run_command("-o out sum 1", input: "1 1\n1 2\n") == refused_at(2, out_of_order)
-
-    expect run_command("-i missing -o out sum 1")
-      == CommandResult { exit_code: 2, stderr: "seamless: \"missing\": no such file or folder\n" }
-    expect read_file("out") == "earlier"
-  })
-}
-
-test "a recording that's cut short is refused, and leaves the earlier result alone" with scenarios {
-  (recording, line_number) =
-    each(("1 50000\n2 50001\n3 50", 3), ("1 5\r\n2 6\r", 2), ("100 5\n101 6\n10", 3), ("7 70", 1))
-  with_tool(() => {
-    write_file("out", "1 7\n5 8\n")
-    write_file("cut", recording)
-    expect run_command("-o out sum 1", input: recording) == refused_at(line_number, cut_short)
-    expect run_command("-i cut -o out sum 1") == refused_at(line_number, cut_short)
-    expect read_file("out") == "1 7\n5 8\n"
-
-    again = run_command("-i out -o again sum 1")
-    expect again.exit_code == 0 and again.stdout == "gap 2 4\n"
-  })
-}
-
-// The longest line has 9 bytes.
-const varied_recording = "1 10\n\n # a b\r\n2\t-200 \r\n \t\r\n 3 +30\n#\n4 4000\n"
-
-test "wherever a recording is cut, and a read ends, only whole lines give values" with scenarios {
-  recording = varied_recording[..each(0..=varied_recording.size)]
-  read_size = ReadSize { excerpts: each(1, 2, 32), bytes_per_excerpt: each(9, 10, 13, 64) }
-  lines = recording.split('\n').list()
-  last_word = lines[lines.size - 1].words().first() else "#"
-  samples = ["1 10\n", "", "", "2 -200\n", "", "3 30\n", "", "4 4000\n"]
-  with_tool(read_size: read_size, () => {
-    write_file("out", "earlier")
-    ran = run_command("-o out --stretch 1 --overlap 1 sum 1", input: recording)
-    if recording.is_empty() {
-      expect ran == no_samples and read_file("out") == "earlier"
-    } else if last_word.starts_with("#") {
-      expect ran.exit_code == 0 and read_file("out") == samples[..lines.size - 1].join("")
-    } else {
-      expect ran == refused_at(lines.size, cut_short) and read_file("out") == "earlier"
-    }
-  })
-}
-
-test "a bad line is reported before a later one that's cut short, wherever a read ends"
-    with scenarios {
-  read_size = ReadSize { excerpts: each(1, 2, 32), bytes_per_excerpt: each(4..=16) }
-  (line, problem) = each(("2 0", out_of_order), ("3 x", not_a_sample))
-  with_tool(read_size: read_size, () => {
-    expect run_command("-o out sum 1", input: "1 1\n2 2\n{line}\n4 4") == refused_at(3, problem)
-  })
-}
-
-test "a last line that's blank or a comment needs no line feed" with scenarios {
-  last_line = each("# the end", " #", " \t", "\r")
-  with_tool(() => {
-    ran = run_command("-o out sum 1", input: "1 5\n4 6\n{last_line}")
-    expect ran.exit_code == 0 and ran.stdout == "gap 2 3\n"
-    expect read_file("out") == "1 5\n4 6\n"
-  })
-}
-
-test "repeats are skipped, and are counted at the end of the summary" with scenarios {
-  (repeated, count) = each(
-    ("", "0 repeats"),
-    ("100 -1\n", "1 repeat"),
-    ("98 5\n99 6\n100 7\n", "3 repeats"),
-    ("100 -1\n98 -1\n".repeat(1236), "2,472 repeats"),
-  )
-  (flag, starts) =
-    each(("", ""), ("--mirror ", "; 1 start accepted (longest run-up 2), 0 unsettled"))
-  with_tool(() => {
-    recording = "98 5\n99 6\n100 7\n# next day\n{repeated}101 8\n"
-    expect run_command("-o out --repeats 3 --run-up 2 {flag}sum 1", input: recording)
-      == CommandResult {
-        stderr: "seamless: 4 samples, 0 gaps, 0 seams accepted, 0 unsettled{starts}; {count} skipped\n",
-      }
-
-    expect read_file("out") == "98 5\n99 6\n100 7\n101 8\n"
-  })
-}
-
-test "--repeats may reach across nearly all positions" with scenarios {
-  recording = "-999999999999999999 1\n0 2\n"
-  with_tool(() => {
-    command = "-o out --repeats 1000000000000000000 sum 1"
-    expect run_command(command, input: recording + recording).exit_code == 0
-    expect read_file("out") == recording
-    expect run_command(command, input: "{recording}1 3\n{recording}") == refused_at(4, out_of_order)
-  })
-}
-
-test "only a whole line that repeats a recent position is skipped, wherever a read ends"
-    with scenarios {
-  read_size = ReadSize { excerpts: each(1, 2, 32), bytes_per_excerpt: each(6, 12, 16, 64) }
-  (repeats, recording, refusal) = each(
-    (3, "97 4\n98 5\n99 6\n100 7\n99 6\n98 5\n97 4\n101 8\n", refused_at(7, out_of_order)),
-    (0, "1 10\n2 20\n2 20\n3 30\n", refused_at(3, out_of_order)),
-    (3, "1 1\n2 2\n6 6\n4 4\n7 7\n", refused_at(4, not_a_repeat)),
-    (3, "5 5\n5 5\n4 4\n", refused_at(3, not_a_repeat)),
-    (5, "1 10\n2 20\n2 2", refused_at(3, cut_short)),
-    (5, "1 1\n1 1\n1 x\n", refused_at(3, not_a_sample)),
-  )
-  with_tool(read_size: read_size, () => {
-    write_file("out", "earlier")
-    expect run_command("-o out --repeats {repeats} sum 1", input: recording) == refusal
-    expect read_file("out") == "earlier"
-  })
-}
-
-test "repeats change nothing that's fed, written or listed, wherever a read ends" (
-  case: Case,
-  reach: model.Small,
-  jobs: model.Small,
-  excerpts: FewExcerpts,
-  bytes_per_excerpt: FewBytes,
-) with scenarios {
-  expected = case.expected()
-  (recording, count) = case.repeating(reach * reach)
-  with_tool(
-    filter: _ => picky_sum(expected.feeds, :exit_with_error),
-    read_size: ReadSize { excerpts, bytes_per_excerpt },
-    () => {
-      arguments = "-j {jobs} {case.arguments()}"
-      ran = run_command("-o out --repeats {reach * reach} {arguments}", input: recording)
-      expect ran.stdout == expected.list and read_file("out") == expected.result
-
-      plain = run_command("-o plain {arguments}", input: case.recording())
-      expect ran.exit_code == plain.exit_code
-      expect ran.stderr == "{plain.stderr.trim()}; {count.with_noun("repeat", "repeats")} skipped\n"
-    },
-  )
-}
-
-test "each line is kept, skipped or refused as in the model, wherever a read ends" (
-  seed: u16,
-  repeats: model.Small,
-  excerpts: FewExcerpts,
-  bytes_per_excerpt: FewBytes,
-) with scenarios {
-  var recording = "", kept = "", refusal: CommandResult? = none
-  var positions = List<Int>(), rng = random.new(seed)
-  for line_number in 1..=1 + rng.below(30) {
-    position = (positions.max() else -5) + [1, 1, 1, 1, 1, 3, 0, -rng.below(8)][rng.below(8)]
-    line = "{position} {line_number}\n"
-    match model.fate(positions, position, repeats) {
-      :kept => kept.add(line)
-      :skipped => {}
-      :too_far_back => refusal = refusal else refused_at(line_number, out_of_order)
-      :never_recorded => refusal = refusal else refused_at(line_number, not_a_repeat)
-    }
-
-    recording.add(line)
-    positions.push(position)
-  }
-
-  with_tool(read_size: ReadSize { excerpts, bytes_per_excerpt }, () => {
-    // With such short lengths, a repeat's first value has often been forgotten.
-    lengths = "--stretch 1 --overlap 1 --max-run-up 1"
-    ran = run_command("-o out -j 1 --repeats {repeats} {lengths} sum 1", input: recording)
-    if refusal is some(expected) {
-      expect ran.exit_code == 2 and ran.stderr == expected.stderr and read_file("out") is none
-    } else {
-      expect ran.exit_code == 0 and read_file("out") == kept
-    }
-  })
-}
-
-type AnyLine = sample | comment | step_back | garbage | long_line
-
-type FewRepeats = Int where 0 <= it <= 2
-
-test "of any bad lines, the first is reported, wherever a read ends" (
-  good_count: model.Small,
-  later: List<AnyLine>,
-  is_cut_short: Bool,
-  repeats: FewRepeats,
-  excerpts: model.Small,
-  bytes_per_excerpt: FewBytes,
-) with scenarios {
-  var recording = "", refusals = List<CommandResult>()
-  for index, kind in List.filled(good_count, AnyLine.sample) + later.first_items(12) {
-    (line, problem): (Text, Str?) = match kind {
-      :sample => ("{index} 5", none)
-      :comment => ("#", none)
-      :step_back => ("-2 5", out_of_order)
-      :garbage => ("x y", not_a_sample)
-      :long_line => ("7".repeat(bytes_per_excerpt), too_long)
-    }
-
-    recording.add("{line}\n")
-    if problem is some(message) { refusals.push(refused_at(index + 1, message)) }
-  }
-
-  if is_cut_short {
-    refusals.push(refused_at(recording.count("\n") + 1, cut_short))
-    recording.add("99 5")
-  }
-
-  with_tool(read_size: ReadSize { excerpts, bytes_per_excerpt }, () => {
-    ran = run_command("-o out --repeats {repeats} sum 1", input: recording)
-    if refusals.first() is some(first) {
-      expect ran.exit_code == 2 and ran.stderr == first.stderr
-    } else {
-      expect ran.exit_code == 0
-    }
   })
 }
 
