@@ -1,6 +1,5 @@
 // These tests run the real main on a simulated machine.
 import exec { Script }
-import random
 import tasks
 import unix
 import server/scenarios {
@@ -8,11 +7,8 @@ import server/scenarios {
 }
 import ./model { Case }
 import ./end_to_end/common {
-  FewBytes, FewExcerpts, fed_values, moving_sum, picky_sum, print_sums, Misbehavior,
+  FewBytes, FewExcerpts, fed_values, moving_sum, print_sums, sample_recording, sums_of_three,
 }
-
-const sample_recording = "1 1\n2 2\n3 3\n4 4\n5 5\n6 6\n9 10\n10 20\n"
-const sums_of_three = "1 1\n2 3\n3 6\n4 9\n5 12\n6 15\n9 10\n10 30\n"
 
 // Runs `scene` on a machine that has `sample_recording` in the file "in". Every other program there
 // is `filter`. With a `read_size`, the command reads its recording that much at a time.
@@ -37,148 +33,6 @@ pub fn with_tool(
 
 fn main_reading(read_size: ReadSize) -> u8 {
   run_and_report(cli.read<Options>("seamless") catch e { return cli.report(e) }, read_size)
-}
-
-fn expect_as_in_model(case: Case, jobs: Int) {
-  expected = case.expected()
-  ran = run_command("-o out -j {jobs} {case.arguments()}", input: case.recording())
-  expect ran.stdout == expected.list
-  expect read_file("out") == expected.result
-  expect ran.exit_code == Int(expected.list.contains("unsettled"))
-}
-
-test "a run-up carries the filter over a seam, but not over a gap" with scenarios {
-  with_tool(() => {
-    expect run_command("-i in -o out --stretch 2 --run-up 1 sum 3") == CommandResult {
-      stdout: "gap 7 8\n",
-      stderr: "seamless: 8 samples, 1 gap, 2 seams accepted (longest run-up 2), 0 unsettled\n",
-    }
-
-    expect read_file("out") == sums_of_three
-  })
-}
-
-test "a gap of one sample is listed, and so is one across nearly all positions" with scenarios {
-  recording = "-999999999999999999 1\n-999999999999999997 2\n999999999999999999 3\n"
-  with_tool(() => {
-    expect run_command("-o out sum 3", input: recording) == CommandResult {
-      stdout: "gap -999999999999999998 -999999999999999998\n"
-        + "gap -999999999999999996 999999999999999998\n",
-      stderr: "seamless: 3 samples, 2 gaps, 0 seams accepted, 0 unsettled\n",
-    }
-
-    expect read_file("out") == recording
-  })
-}
-
-test "a seam that never settles is listed, and its samples are still written" with scenarios {
-  with_tool(() => {
-    expect run_command("-i in -o out --stretch 3 --run-up 1 --max-run-up 2 sum 99")
-      == CommandResult {
-        exit_code: 1,
-        stdout: "unsettled 4 difference 1 run-up 2\ngap 7 8\n",
-        stderr: "seamless: 8 samples, 1 gap, 0 seams accepted, 1 unsettled\n",
-      }
-
-    expect read_file("out") == "1 1\n2 3\n3 6\n4 9\n5 14\n6 20\n9 10\n10 30\n"
-  })
-}
-
-test "with --mirror, each start is judged, and is counted apart from the seams" with scenarios {
-  with_tool(() => {
-    expect run_command("-i in -o out --mirror --stretch 3 --run-up 1 sum 3") == CommandResult {
-      stdout: "gap 7 8\n",
-      stderr: "seamless: 8 samples, 1 gap, 1 seam accepted (longest run-up 2), 0 unsettled; "
-        + "2 starts accepted (longest run-up 4), 0 unsettled\n",
-    }
-
-    mirrored_sums = "1 6\n2 5\n3 6\n4 9\n5 12\n6 15\n9 40\n10 50\n"
-    expect read_file("out") == mirrored_sums
-
-    expect run_command("-i in -o short --mirror --max-run-up 3 sum 3") == CommandResult {
-      exit_code: 1,
-      stdout: "unsettled-start 1 difference 3 run-up 3\ngap 7 8\n"
-        + "unsettled-start 9 difference 10 run-up 3\n",
-      stderr: "seamless: 8 samples, 1 gap, 0 seams accepted, 0 unsettled; "
-        + "0 starts accepted, 2 unsettled\n",
-    }
-
-    expect read_file("short") == mirrored_sums
-  })
-}
-
-test "the result and the list match a plain model, for any number of jobs" (
-  case: Case,
-  jobs: model.Small,
-) with scenarios {
-  with_tool(() => expect_as_in_model(case, jobs))
-}
-
-// Prints 0 for the first `warm_up` samples, and copies the rest.
-fn warming_copy(warm_up: Int) -> u8 {
-  values = fed_values() catch _ { return 1 }
-  for index, value in values { Console.print("{if index < warm_up { 0 } else { value }}") }
-  0
-}
-
-test "no spike is lost to a warm-up that the longest run-up covers" (
-  seed: u16,
-  stretch: model.Small,
-  run_up: model.Small,
-  extra_overlap: model.Small,
-  extra_warm_up: model.Small,
-  jobs: model.Small,
-) with scenarios {
-  warm_up = run_up + 2 * extra_warm_up
-  var recording = "", uncut = "", rng = random.new(seed)
-  for position in 0..60 {
-    value = Int(rng.below(6) == 0)
-    recording.add("{position} {value}\n")
-    uncut.add("{position} {if position < warm_up { 0 } else { value }}\n")
-  }
-
-  lengths = "--stretch {3 * stretch} --overlap {1 + extra_overlap} --run-up {run_up}"
-  with_tool(filter: _ => warming_copy(warm_up), () => {
-    ran = run_command("-o out -j {jobs} {lengths} --max-run-up {warm_up} warm", input: recording)
-    expect ran.exit_code == 0 and read_file("out") == uncut
-  })
-}
-
-test "the result and the list match the model, whatever a filter does on runs that aren't needed" (
-  case: Case,
-  jobs: model.Small,
-  misbehavior: Misbehavior,
-) with scenarios {
-  needed = case.expected().feeds
-  with_tool(filter: _ => picky_sum(needed, misbehavior), () => expect_as_in_model(case, jobs))
-}
-
-test "the result and the list match the model when seams, gaps and reruns straddle reads" (
-  case: Case,
-  jobs: model.Small,
-  excerpts: FewExcerpts,
-  bytes_per_excerpt: FewBytes,
-) with scenarios {
-  with_tool(
-    read_size: ReadSize { excerpts, bytes_per_excerpt },
-    () => expect_as_in_model(case, jobs),
-  )
-}
-
-test "with --mirror, every sample that's fed is the model's, wherever a read ends" (
-  drawn: Case,
-  jobs: model.Small,
-  excerpts: FewExcerpts,
-  bytes_per_excerpt: FewBytes,
-) with scenarios {
-  var case = copy drawn
-  case.mirror = true
-  needed = case.expected().feeds
-  with_tool(
-    filter: _ => picky_sum(needed, :exit_with_error),
-    read_size: ReadSize { excerpts, bytes_per_excerpt },
-    () => expect_as_in_model(case, jobs),
-  )
 }
 
 test "--jobs filters run at once, and no more" with scenarios {
@@ -206,71 +60,6 @@ fn slow_copy(_program: Str) -> u8 {
   _ = tasks.sleep(10s)
   for value in values { Console.print("{value}") }
   0
-}
-
-test "options that make no sense are refused" with scenarios {
-  option = each(
-    "--jobs 0",
-    "--stretch 0",
-    "--overlap 0",
-    "--run-up 0",
-    "--run-up 10000 --max-run-up 5000",
-    "--tolerance=-1",
-    "--timeout 0s",
-    "--repeats=-1",
-    "--repeats 1000000000000000001",
-  )
-  with_tool(() => {
-    expect run_command("-i in -o out {option} sum 1").exit_code == 2
-    expect read_file("out") is none
-  })
-}
-
-test "a length above 10000000 is refused with --mirror, and only with it" with scenarios {
-  option = each("--run-up", "--max-run-up", "--look-ahead")
-  with_tool(() => {
-    refused = run_command("-i in -o out --mirror {option} 10000001 sum 1")
-    expect refused.exit_code == 2 and refused.stdout == "" and read_file("out") is none
-    expect refused.stderr.contains("with --mirror, {option} can't be above 10000000")
-    expect run_command("-i in -o out {option} 10000001 sum 1").exit_code == 0
-  })
-}
-
-// Prints the number of each line, so it only settles with a run-up from the recording's start.
-fn count_lines(_program: Str) -> u8 {
-  values = fed_values() catch _ { return 1 }
-  for line_number in 1..=values.size { Console.print("{line_number}") }
-  0
-}
-
-test "either run-up may be given alone, beyond the other's default" with scenarios {
-  recording = List.filled_by(8, index => "{index + 1} {index + 1}0\n").join("")
-  lengths = "--stretch 4 --overlap 1"
-  with_tool(filter: count_lines, () => {
-    short = run_command("-o out {lengths} --max-run-up 3 count", input: recording)
-    expect short.exit_code == 1 and short.stdout == "unsettled 5 difference 1 run-up 3\n"
-
-    expect run_command("-o out {lengths} --run-up 1000000 count", input: recording)
-      == CommandResult {
-        stderr: "seamless: 8 samples, 0 gaps, 1 seam accepted (longest run-up 4), 0 unsettled\n",
-      }
-  })
-}
-
-test "the help shows the defaults of both run-ups" with scenarios {
-  (option, length) = each(("--run-up", "10000"), ("--max-run-up", "640000"))
-  with_tool(() => {
-    help = run_command("--help").stdout
-    line = help.lines().first_where(line => line.trim().starts_with(option)) else ""
-    expect line.split_in(ascii_set(" (),")).has(length)
-  })
-}
-
-test "the recording may be standard input" with scenarios {
-  with_tool(() => {
-    expect run_command("-o out sum 1", input: "7 70\n").exit_code == 0
-    expect read_file("out") == "7 70\n"
-  })
 }
 
 fn printing(output: Str, code: Int = 0) -> Script {

@@ -1,4 +1,4 @@
-// The filters, messages and sizes that tests of several subjects use.
+// The filters, recordings, messages and sizes that tests of several subjects use.
 import io
 import tasks
 import server/scenarios { CommandResult }
@@ -29,6 +29,9 @@ pub fn picky_sum(needed: [List<Int>], misbehavior: Misbehavior) -> u8 {
   if misbehavior is :hang { _ = tasks.sleep(forever) }
   if misbehavior is :exit_with_error { 7 } else { 0 }
 }
+
+pub const sample_recording = "1 1\n2 2\n3 3\n4 4\n5 5\n6 6\n9 10\n10 20\n"
+pub const sums_of_three = "1 1\n2 3\n3 6\n4 9\n5 12\n6 15\n9 10\n10 30\n"
 
 pub const out_of_order = "the position isn't after the one before it"
 pub const not_a_repeat = "the position isn't after the one before it, and no earlier line has it"
