@@ -2,6 +2,7 @@
 # Whichever of --run-up and --max-run-up are given, a filter that never settles is fed just the
 # run-ups that it should be. The defaults only show on a recording that's longer than they are.
 set -eu
+. "$(dirname "$0")/common.sh"
 
 # There's one seam, and the stretch after it has one sample.
 seq 700001 | sed 's/$/ 0/' > in
@@ -16,28 +17,27 @@ doubling() {
   echo "$2"
 }
 
+# Takes the options. The filter notes each run-up that it's given in the file "fed".
+run() {
+  : > fed
+  "$PROGRAM" -i in -o out -j 1 --stretch 700000 --overlap 1 "$@" \
+    sh -c 'lines=$(wc -l); echo $((lines - 1)) >> fed; seq $lines' > list
+}
+
 for first in '' 5000 20000 650000; do
   for longest in '' 5000 20000 650000; do
     options="${first:+--run-up $first} ${longest:+--max-run-up $longest}"
-    : > fed
-    code=0
-    "$PROGRAM" -i in -o out -j 1 --stretch 700000 --overlap 1 $options \
-      sh -c 'lines=$(wc -l); echo $((lines - 1)) >> fed; seq $lines' > list 2> err || code=$?
-
     if [ "$first" ] && [ "$longest" ] && [ "$first" -gt "$longest" ]; then
-      expected_code=2
+      expect_exit 2 run $options
+      expect_message_has '--run-up is above --max-run-up'
       : > expected
-      grep -qF -e '--run-up is above --max-run-up' err
     else
-      expected_code=1
+      expect_exit 1 run $options
       to=${longest:-$((${first:-0} > 640000 ? first : 640000))}
       doubling "${first:-$((to < 10000 ? to : 10000))}" "$to" > expected
     fi
 
     # The first stretch has no run-up.
-    if [ "$code" != "$expected_code" ] || ! tail -n +2 fed | diff expected -; then
-      echo "$options: exit code $code: $(head -n 1 err)"
-      exit 1
-    fi
+    tail -n +2 fed | diff expected - || complain "$options: the run-ups weren't as expected"
   done
 done
