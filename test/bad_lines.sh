@@ -1,12 +1,11 @@
 #!/bin/sh
 # Recordings with two faults, at the real size of a read.
 set -eu
+. "$(dirname "$0")/common.sh"
 
 expect_out_of_order() {
-  code=0
-  "$PROGRAM" -i in -o out cat 2> err || code=$?
-  [ "$code" = 2 ]
-  echo "seamless: line $1 of the recording: the position isn't after the one before it" | diff - err
+  expect_exit 2 "$PROGRAM" -i in -o out cat
+  expect_message "line $1 of the recording: the position isn't after the one before it"
 }
 
 { printf '1 5\n1 6\n'; printf '%0300000d\n' 7; } > in

@@ -33,3 +33,21 @@ expect_run() {
   expect_exit "$run_code" "$PROGRAM" -o out "$@" < in > list
   expect_file list "$run_list"
 }
+
+# Takes a function, and calls it with a command for each way of giving the file "in" to the program.
+# Those commands call the script's own `run`, and one of them needs a symbolic link, in.symbolic.
+for_each_reading() {
+  for reading in 'run -i in' 'run -i in.symbolic' 'run -i /dev/stdin < in' 'run -i /dev/fd/3 3< in' \
+      'run < in' 'run <> in' 'run_after_header < in'; do
+    "$1" "$reading"
+  done
+}
+
+run_after_header() { read -r _ && run; }
+
+# Writes about 40 MB to "in", where a read takes 8 MB, and its first column to "positions". It has
+# one gap. Each value is its position, so a misplaced one shows.
+write_numbered_recording() {
+  seq 0 2599999 | sed 1700001d > positions
+  paste -d ' ' positions positions > in
+}

@@ -2,6 +2,7 @@
 # A filter may hand any of its work to a helper, which may end after the filter does. The result
 # doesn't depend on that timing. test/stopping.sh has a helper that doesn't end.
 set -eu
+. "$(dirname "$0")/common.sh"
 
 seq 100000 | sed 's/.*/& &/' > in
 
@@ -12,11 +13,7 @@ for lag in 0 0.05 1; do
       "cat 2> >(cat >&2; sleep $lag)" \
       "cat > >(sleep $lag; cat)" \
       "(sleep $lag; cat) <&0 &"; do
-    if ! "$PROGRAM" -i in -o out -j 4 --stretch 25000 bash -c "$filter" 2> err; then
-      echo "$filter: $(cat err)"
-      exit 1
-    fi
-
+    expect_exit 0 "$PROGRAM" -i in -o out -j 4 --stretch 25000 bash -c "$filter"
     cmp in out
     rm out
   done

@@ -2,15 +2,14 @@
 # Runs --mirror on recordings that come through a pipe, and compares the results with those of one
 # process for each part, which is fed mirrored samples by other tools.
 set -eu
+. "$(dirname "$0")/common.sh"
 
-# About 40 MB, where a read takes 8 MB. Each value is its position, so a misplaced one shows.
-seq 0 2599999 | sed 1700001d > positions
-paste -d ' ' positions positions > in
+write_numbered_recording
 
 # Takes the program's arguments, and compares its result with the values on standard input.
 expect_values() {
   paste -d ' ' positions - > expected
-  cat in | "$PROGRAM" -o out --mirror "$@" > list 2> err
+  cat in | expect_exit 0 "$PROGRAM" -o out --mirror "$@" > list
   cmp expected out
 }
 
@@ -18,8 +17,8 @@ expect_values() {
 { seq 700000 -1 1; seq 0 999999; seq 2400001 -1 1700002; seq 1700001 1899999; } |
   expect_values --stretch 200000 --run-up 700000 --max-run-up 1400000 \
     sh -c '{ seq -700000 -1; cat; } | head -n -700000'
-echo 'gap 1700000 1700000' | diff - list
-grep -qF '(longest run-up 700000), 0 unsettled; 2 starts accepted (longest run-up 1400000)' err
+expect_file list 'gap 1700000 1700000\n'
+expect_message_has '(longest run-up 700000), 0 unsettled; 2 starts accepted (longest run-up 1400000)'
 
 # An advance shows the mirrored look-ahead, which comes from far before the longest run-up.
 { seq 700000 1699999; seq 1699998 -1 999999; seq 2400001 2599999; seq 2599998 -1 1899999; } |
@@ -27,9 +26,8 @@ grep -qF '(longest run-up 700000), 0 unsettled; 2 starts accepted (longest run-u
     sh -c 'tail -n +700001; seq 700000'
 
 # README.md's example. Without --mirror, each start jumps to the sensor's offset of 50,000.
-examples=$(dirname "$0")/../examples
 awk -f "$examples/tremor.awk" |
   "$PROGRAM" -o out --mirror --stretch 100000 --tolerance 1 awk -f "$examples/highpass.awk" > list 2> err
-echo 'gap 450000 455999' | diff - list
-grep -qF '(longest run-up 40000), 0 unsettled; 2 starts accepted (longest run-up 80000), 0 unsettled' err
+expect_file list 'gap 450000 455999\n'
+expect_message_has '(longest run-up 40000), 0 unsettled; 2 starts accepted (longest run-up 80000), 0 unsettled'
 awk '$2 > 1200 || $2 < -1200 { exit 1 }' out

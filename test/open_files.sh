@@ -1,6 +1,7 @@
 #!/bin/bash
 # The limit on open files changes how many filters run at once, and nothing else.
 set -eu
+. "$(dirname "$0")/common.sh"
 
 # A day at 100 Hz.
 seq 8640000 | sed 's/$/ 7/' > in
@@ -9,22 +10,20 @@ seq 8640000 | sed 's/$/ 7/' > in
   "$PROGRAM" -i in -o out -j 400 --stretch 10000 --max-run-up 100 sh -c 'sleep 1; cat' > list
 )
 cmp in out
-cmp /dev/null list
+expect_file list ''
 
 # Runs the program with a limit of $1 open files, of which it inherits $2 that it has no use for.
 run_limited() (
   ulimit -n "$1"
   for _ in $(seq "$2"); do exec {unused}< /dev/null; done
   shift 2
-  code=0
-  "$PROGRAM" -o out "$@" > list 2> err || code=$?
-  echo "exit code $code" >> list
+  "$PROGRAM" -o out "$@" > list
 )
 
 # This has a gap, reruns and unsettled seams, and each stretch is larger than a pipe.
 seq 1000000 1400000 | sed '200000d; s/.*/& &/' > in
 options=(--stretch 10000 --overlap 1 --run-up 1 --max-run-up 2 sh -c 'sleep $LAG; seq $(wc -l)')
-LAG=0 run_limited 1024 0 -i in -j 1 "${options[@]}"
+LAG=0 expect_exit 1 run_limited 1024 0 -i in -j 1 "${options[@]}"
 mv out one_job
 mv list one_job_list
 
@@ -33,12 +32,10 @@ for cores in 1 4 16; do
   for inherited in 0 100; do
     for room in 50 51 52 53 54; do
       limit=$((room + 2 * cores + inherited))
-      LAG=0.02 STET_CORES=$cores run_limited $limit $inherited -j 65536 "${options[@]}" < <(cat in)
-      if ! cmp -s one_job_list list || ! cmp -s one_job out; then
-        echo "a limit of $limit, with $inherited inherited and STET_CORES=$cores: $(cat err)"
-        exit 1
-      fi
-
+      LAG=0.02 STET_CORES=$cores \
+        expect_exit 1 run_limited $limit $inherited -j 65536 "${options[@]}" < <(cat in)
+      cmp one_job_list list && cmp one_job out ||
+        complain "a limit of $limit, with $inherited inherited and STET_CORES=$cores: $(cat err)"
       rm out
     done
   done

@@ -2,8 +2,7 @@
 # Saving the result never destroys the recording or the list, however they're opened or named. Any
 # other file may be replaced.
 set -eu
-
-complain() { echo "$1"; exit 1; }
+. "$(dirname "$0")/common.sh"
 
 printf '# station\n1 1\n3 3\n' > original
 printf '1 71\n3 73\n' > filtered
@@ -19,48 +18,50 @@ reset() {
 }
 
 run() { "$PROGRAM" -o "$out" "$@" sed s/^/7/; }
-run_after_header() { read -r _ && run; }
 
-for reading in 'run -i in' 'run -i in.symbolic' 'run -i /dev/stdin < in' 'run -i /dev/fd/3 3< in' \
-    'run < in' 'run <> in' 'run_after_header < in'; do
+# Takes a way of reading, a way of printing the list, and --out.
+run_redirected() {
+  out=$3
+  eval "$1 $2"
+}
+
+# Takes a way of reading.
+try_outs() {
   for printing in '> list' '>> list' '1<> list'; do
     for file in in list other; do
       for out in "$file" "$PWD/$file" "$file.symbolic" "$file.hard"; do
         reset
-        command="$reading $printing, with --out $out"
-        code=0
-        eval "$reading $printing" 2> err || code=$?
-        cmp -s original in || complain "$command: the recording was lost"
+        command="$1 $printing, with --out $out"
         if [ "$file" = other ]; then
-          [ "$code" = 0 ] || complain "$command: $(cat err)"
+          expect_exit 0 run_redirected "$1" "$printing" "$out"
           cmp filtered "$out"
           [ "$(tail -n 1 list)" = 'gap 2 2' ] || complain "$command: the list was lost"
         else
-          [ "$code" = 2 ] || complain "$command: expected exit code 2, but got $code"
+          expect_exit 2 run_redirected "$1" "$printing" "$out"
           grep -q 'which would be lost$' err
         fi
+
+        cmp -s original in || complain "$command: the recording was lost"
       done
     done
   done
-done
+}
+
+for_each_reading try_outs
 
 printf '1 10\n2 20\n' > data
-code=0
-"$PROGRAM" -i data -o ./data cat > list 2> err || code=$?
-[ "$code" = 2 ]
-[ ! -s list ]
-grep -q 'which would be lost$' err
-printf '1 10\n2 20\n' | diff - data
+expect_exit 2 "$PROGRAM" -i data -o ./data cat > list
+expect_file list ''
+expect_message '--out is the recording, which would be lost'
+expect_file data '1 10\n2 20\n'
 
 # Nothing is lost by sending everything to /dev/null.
-"$PROGRAM" -o /dev/null cat < original > /dev/null 2> err
-if "$PROGRAM" -o /dev/null cat < /dev/null > /dev/null 2> err; then exit 1; fi
-echo 'seamless: the recording has no samples' | diff - err
+expect_exit 0 "$PROGRAM" -o /dev/null cat < original > /dev/null
+expect_exit 2 "$PROGRAM" -o /dev/null cat < /dev/null > /dev/null
+expect_message 'the recording has no samples'
 
 # A command before the pipe that fails, and prints nothing, doesn't cost the earlier result.
 cp filtered good
-code=0
-cat missing.txt 2> /dev/null | "$PROGRAM" -o good cat 2> err || code=$?
-[ "$code" = 2 ]
-echo 'seamless: the recording has no samples' | diff - err
+cat missing.txt 2> /dev/null | expect_exit 2 "$PROGRAM" -o good cat
+expect_message 'the recording has no samples'
 cmp filtered good

@@ -1,10 +1,9 @@
 #!/bin/sh
 # A recording that takes several reads, through a filter whose reruns reach back into earlier ones.
 set -eu
+. "$(dirname "$0")/common.sh"
 
-# About 40 MB, where a read takes 8 MB. Each value is its position, so a misplaced one shows.
-seq 0 2599999 | sed 1700001d > positions
-paste -d ' ' positions positions > in
+write_numbered_recording
 
 # Delays the signal by 300,000 samples, so it settles just when its run-up is that long. Until then
 # it counts up, since two runs that both printed zeros would agree without having settled.
@@ -16,20 +15,17 @@ head -n 1700000 positions | sh delay > values
 tail -n +1700001 positions | sh delay >> values
 paste -d ' ' positions values > uncut
 
-run() { "$PROGRAM" -i in -o out --stretch 200000 --run-up 40000 "$@" sh delay > list 2> err; }
+run() { "$PROGRAM" -i in -o out --stretch 200000 --run-up 40000 "$@" sh delay > list; }
 
 for jobs in 1 4; do
-  run -j "$jobs"
+  expect_exit 0 run -j "$jobs"
   cmp uncut out
-  echo 'gap 1700000 1700000' | diff - list
-  echo 'seamless: 2,599,999 samples, 1 gap, 12 seams accepted (longest run-up 320000), 0 unsettled' |
-    diff - err
+  expect_file list 'gap 1700000 1700000\n'
+  expect_message '2,599,999 samples, 1 gap, 12 seams accepted (longest run-up 320000), 0 unsettled'
 done
 
 # With one sample too few, a run starts with -1 where its neighbor has the delayed sample.
-code=0
-run -j 4 --max-run-up 299999 || code=$?
-[ "$code" = 1 ]
+expect_exit 1 run -j 4 --max-run-up 299999
 unsettled() { seq "$@" | awk '{ print "unsettled", $1, "difference", $1 - 299999, "run-up 299999" }'; }
 {
   unsettled 400000 200000 1600000

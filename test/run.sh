@@ -1,21 +1,9 @@
 #!/bin/sh
 # Runs real filters, and compares the results with those of one process for each part.
 set -eu
+. "$(dirname "$0")/common.sh"
 
-examples=$(dirname "$0")/../examples
 awk -f "$examples/tremor.awk" > in
-
-# Runs a command, saves what it prints in the files list and err, and checks its exit code.
-expect_exit() {
-  expected_code=$1
-  shift
-  code=0
-  "$@" > list 2> err || code=$?
-  if [ "$code" != "$expected_code" ]; then
-    echo "$*: expected exit code $expected_code, but got $code: $(cat err)"
-    exit 1
-  fi
-}
 
 filter_uncut() {
   awk '$1 < 450000 { print $2 }' in | "$@" > values
@@ -29,12 +17,14 @@ count_off_by_over() {
     awk -v most="$1" '$1 != $3 || $2 - $4 > most || $4 - $2 > most { n++ } END { print n + 0 }'
 }
 
+run() { "$PROGRAM" -i in -o out --stretch 100000 "$@" > list; }
+
 # A slow filter settles once the run-up has been widened.
-highpass() { "$PROGRAM" -i in -o out --stretch 100000 "$@" awk -f "$examples/highpass.awk"; }
+highpass() { run "$@" awk -f "$examples/highpass.awk"; }
 filter_uncut awk -f "$examples/highpass.awk"
 expect_exit 0 highpass --tolerance 1 -j 1
-echo 'gap 450000 455999' | diff - list
-grep -qF '6 seams accepted (longest run-up 40000)' err
+expect_file list 'gap 450000 455999\n'
+expect_message_has '6 seams accepted (longest run-up 40000)'
 [ "$(count_off_by_over 1)" = 0 ]
 
 mv out one_job
@@ -49,15 +39,15 @@ expect_exit 1 highpass --tolerance 1 --max-run-up 10000
 # A filter that reads the next sample can't settle without a look-ahead.
 next_sample='NR > 1 { print } END { print 0 }'
 filter_uncut awk "$next_sample"
-expect_exit 1 "$PROGRAM" -i in -o out --stretch 100000 awk "$next_sample"
-expect_exit 0 "$PROGRAM" -i in -o out --stretch 100000 --look-ahead 1 awk "$next_sample"
+expect_exit 1 run awk "$next_sample"
+expect_exit 0 run --look-ahead 1 awk "$next_sample"
 cmp uncut out
 
 expect_exit 3 "$PROGRAM" -i in -o out no-such-filter
 expect_exit 3 "$PROGRAM" -i in -o out head -1
 expect_exit 3 "$PROGRAM" -i in -o out sh -c 'cat; echo trouble >&2; kill -KILL $$'
-grep -q trouble err
-grep -q 'killed by signal 9' err
+expect_message_has trouble
+expect_message_has 'killed by signal 9'
 cmp uncut out
 
 # The recording is never replaced, even when it comes by standard input.
@@ -69,7 +59,7 @@ cmp uncut out
 cmp uncut out
 
 # The result would take the place of the list.
-expect_exit 2 "$PROGRAM" -i in -o list cat
+expect_exit 2 "$PROGRAM" -i in -o list cat > list
 
 # Python's multiprocessing has a helper that ends just after the filter, as this one does.
 expect_exit 0 "$PROGRAM" -i in -o out sh -c 'cat; sleep 0.2 &'

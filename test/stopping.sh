@@ -1,8 +1,7 @@
 #!/bin/sh
 # However a run ends early, the earlier result stays, and no process of a filter's lives on.
 set -eu
-
-complain() { echo "$1"; exit 1; }
+. "$(dirname "$0")/common.sh"
 
 # Waits up to 20 seconds for a command to succeed.
 eventually() {
@@ -47,10 +46,8 @@ start() {
 }
 
 expect_end() {
-  code=0
-  wait "$program" || code=$?
-  [ "$code" = "$1" ] || complain "expected exit code $1, but got $code"
-  [ "$(cat results/out)" = earlier ] || complain "the earlier result was changed"
+  expect_exit "$1" wait "$program"
+  expect_file results/out 'earlier\n'
   eventually have_ended
 }
 
@@ -77,21 +74,20 @@ expect_no_temporary_file
 rm fail
 
 # A filter that answers but doesn't end in time has failed.
-code=0
-printf '1 10\n2 20\n' | "$PROGRAM" -o results/late --timeout 1s sh -c 'cat; sleep 8' > list 2> err || code=$?
-[ "$code" = 3 ]
-[ ! -s list ]
-grep -qF 'it timed out' err
+printf '1 10\n2 20\n' |
+  expect_exit 3 "$PROGRAM" -o results/late --timeout 1s sh -c 'cat; sleep 8' > list
+expect_file list ''
+expect_message_has 'it timed out'
 expect_no_temporary_file
 
 # A filter that answers but leaves a process running has failed.
 : > pids
-"$PROGRAM" -i in -o results/out -j 1 sh -c 'sleep 60 & echo $! >> pids; cat' 2> err &
+"$PROGRAM" -i in -o results/out -j 1 sh -c 'sleep 60 & echo $! >> pids; cat' 2> messages &
 program=$!
 expect_end 3
 expect_no_temporary_file
 # Stet's runtime also prints a line of its own about that.
-[ "$(grep ^seamless: err)" = 'seamless: the filter failed on samples 0 to 0: it left a process running' ]
+[ "$(grep ^seamless: messages)" = 'seamless: the filter failed on samples 0 to 0: it left a process running' ]
 
 start
 kill -KILL "$program"
