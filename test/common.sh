@@ -51,3 +51,9 @@ write_numbered_recording() {
   seq 0 2599999 | sed 1700001d > positions
   paste -d ' ' positions positions > in
 }
+
+# Writes nearly 5 million samples to "in", with values of both signs and a gap of three positions.
+write_large_recording() {
+  seq 5000000 > positions
+  seq -2499999 2500000 | paste -d ' ' positions - | sed 1234567,1234569d > in
+}

@@ -18,3 +18,8 @@ for lag in 0 0.05 1; do
     rm out
   done
 done
+
+# Python's multiprocessing has a helper that ends just after the filter, as this one does.
+awk -f "$examples/tremor.awk" > in
+expect_exit 0 "$PROGRAM" -i in -o out sh -c 'cat; sleep 0.2 &' > list
+cmp in out

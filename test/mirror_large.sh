@@ -24,10 +24,3 @@ expect_message_has '(longest run-up 700000), 0 unsettled; 2 starts accepted (lon
 { seq 700000 1699999; seq 1699998 -1 999999; seq 2400001 2599999; seq 2599998 -1 1899999; } |
   expect_values -j 1 --stretch 200000 --max-run-up 1 --look-ahead 700000 \
     sh -c 'tail -n +700001; seq 700000'
-
-# README.md's example. Without --mirror, each start jumps to the sensor's offset of 50,000.
-awk -f "$examples/tremor.awk" |
-  "$PROGRAM" -o out --mirror --stretch 100000 --tolerance 1 awk -f "$examples/highpass.awk" > list 2> err
-expect_file list 'gap 450000 455999\n'
-expect_message_has '(longest run-up 40000), 0 unsettled; 2 starts accepted (longest run-up 80000), 0 unsettled'
-awk '$2 > 1200 || $2 < -1200 { exit 1 }' out

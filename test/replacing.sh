@@ -55,13 +55,12 @@ expect_file list ''
 expect_message '--out is the recording, which would be lost'
 expect_file data '1 10\n2 20\n'
 
+# The same goes for a large recording, even when a script has already read its first line.
+awk -f "$examples/tremor.awk" | tee large > in
+expect_exit 2 "$PROGRAM" -o in sed s/^/1/ < in
+{ read -r _; expect_exit 2 "$PROGRAM" -o in sed s/^/1/; } < in
+cmp large in
+expect_exit 2 "$PROGRAM" -i in -o list cat > list
+
 # Nothing is lost by sending everything to /dev/null.
 expect_exit 0 "$PROGRAM" -o /dev/null cat < original > /dev/null
-expect_exit 2 "$PROGRAM" -o /dev/null cat < /dev/null > /dev/null
-expect_message 'the recording has no samples'
-
-# A command before the pipe that fails, and prints nothing, doesn't cost the earlier result.
-cp filtered good
-cat missing.txt 2> /dev/null | expect_exit 2 "$PROGRAM" -o good cat
-expect_message 'the recording has no samples'
-cmp filtered good

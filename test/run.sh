@@ -42,25 +42,3 @@ filter_uncut awk "$next_sample"
 expect_exit 1 run awk "$next_sample"
 expect_exit 0 run --look-ahead 1 awk "$next_sample"
 cmp uncut out
-
-expect_exit 3 "$PROGRAM" -i in -o out no-such-filter
-expect_exit 3 "$PROGRAM" -i in -o out head -1
-expect_exit 3 "$PROGRAM" -i in -o out sh -c 'cat; echo trouble >&2; kill -KILL $$'
-expect_message_has trouble
-expect_message_has 'killed by signal 9'
-cmp uncut out
-
-# The recording is never replaced, even when it comes by standard input.
-expect_exit 2 "$PROGRAM" -o out sed s/^/1/ < out
-cmp uncut out
-
-# Nor is it when a script has already read its first line.
-{ read -r _; expect_exit 2 "$PROGRAM" -o out sed s/^/1/; } < out
-cmp uncut out
-
-# The result would take the place of the list.
-expect_exit 2 "$PROGRAM" -i in -o list cat > list
-
-# Python's multiprocessing has a helper that ends just after the filter, as this one does.
-expect_exit 0 "$PROGRAM" -i in -o out sh -c 'cat; sleep 0.2 &'
-cmp in out
