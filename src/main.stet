@@ -13,10 +13,10 @@ import ./filter { Filter, FilterFailed }
 import ./input { Input }
 import ./open_files
 import ./pipeline { Pipeline }
-import ./recording { position_limit }
+import ./positions { Length, PositiveLength, position_limit }
 import ./report { Report }
 import ./source { ReadSize, Source }
-import ./stretches { Length, Lengths, PositiveLength }
+import ./stretches { Lengths }
 import ./verdicts { Rules, Tolerance }
 import ./workers { WorkerCount }
 

@@ -1,7 +1,8 @@
 // Continues a part of the recording both ways, by reflection in its first and last samples:
 //
 //     … a b c b [a b c] b a b c …
-import ./stretches { Feed, Span }
+import ./positions { Span }
+import ./stretches { Feed }
 
 // The position in `part` whose sample shows at `position`. It's reflected in one end or the other
 // until it's inside.

@@ -1,4 +1,4 @@
-import ./recording { position_limit }
+import ./positions { position_limit }
 
 // Returns the samples for `feed`, from a part that has `values` from `start` on.
 fn fed(start: Int, values: [Int], feed: Feed) -> List<Int> {

@@ -6,12 +6,12 @@ import tasks
 import ./filter { Filter, FilterFailed }
 import ./input { Input }
 import ./mirror
-import ./recording { BadLine, position_limit }
+import ./positions { Span, position_limit }
+import ./recording { BadLine }
 import ./report { Report }
 import ./result_text
 import ./source { Source }
 import ./stitcher { Job, Piece, Stitcher }
-import ./stretches { Span }
 import ./verdicts { Rules }
 import ./workers { Batch, Board, WorkerCount }
 

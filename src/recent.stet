@@ -1,7 +1,6 @@
 // Remembers which of the latest positions were recorded, so that a repeat can be told from a sample
 // that comes too late. It outlasts their values, which are dropped once they've been filtered.
-import ./recording { Position, position_limit }
-import ./stretches { Length, Span }
+import ./positions { Length, Position, Span, position_limit }
 
 pub type Recent {
   // How many positions the recording may step back over.

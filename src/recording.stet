@@ -2,27 +2,8 @@
 // then its value.
 part proofs/recording
 
+import ./positions { Block, Length, Position, position_limit }
 import ./recent { Recent }
-import ./stretches { Length, Span }
-
-// Positions have at most 18 digits, so that sums of positions and lengths fit in an Int.
-pub const position_limit = 1_000_000_000_000_000_000
-
-// A sample's position, or the one just past the last sample.
-pub type Position = Int where -position_limit < it <= position_limit
-
-// Samples with no gap between them.
-pub data Block { start: Position, values: List<Int> }
-
-pub fn Block.end(self) -> Int { @start + @values.size }
-
-pub spec fn Block.covers(self, span: Span) -> Bool {
-  @start == span.start and @values.size == span.size()
-}
-
-pub spec fn Block.has(self, position: Int, value: Int) -> Bool {
-  @values.get(position - @start) == value
-}
 
 pub spec fn has_sample(blocks: [Block], position: Int, value: Int) -> Bool {
   any block in blocks { block.has(position, value) }

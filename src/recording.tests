@@ -1,3 +1,4 @@
+import ./positions { Span }
 import ./result_text
 
 fn parse_all(text: [u8]) -> List<Block> { parse_after([], text, repeats: 0).blocks }

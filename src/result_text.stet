@@ -1,6 +1,7 @@
 // The text of the result, which has the same form as a recording's.
 import cores
-import ./recording { Block, sample_on }
+import ./positions { Block }
+import ./recording { sample_on }
 
 const samples_per_chunk = 1 << 14
 

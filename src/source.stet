@@ -5,11 +5,10 @@ part proofs/source
 import cores
 import io
 import ./mirror
+import ./positions { Block, Length, Span, position_limit }
 import ./recent { Recent }
-import ./recording {
-  BadLine, Block, Excerpt, Parsed, are_ascending, first_value, has_sample, position_limit,
-}
-import ./stretches { Cutter, Feed, Length, Lengths, Span, Stretch }
+import ./recording { BadLine, Excerpt, Parsed, are_ascending, first_value, has_sample }
+import ./stretches { Cutter, Feed, Lengths, Stretch }
 
 pub type Count = Size where it > 0
 

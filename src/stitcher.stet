@@ -1,8 +1,8 @@
 // Holds the stretches that are being worked on, says which to run next, and gives them out in order
 // once their seams and starts are decided. Runs may finish in any order.
 import ./filter { FilterFailed }
-import ./recording { Block, Position }
-import ./stretches { Edge, Feed, Length, Stretch }
+import ./positions { Block, Length, Position }
+import ./stretches { Edge, Feed, Stretch }
 import ./verdicts { Decision, Rules, Try, Verdict, agree, is_flat }
 
 // A guess is a rerun that's started before the other side of its seam is final, so it may not be

@@ -1,4 +1,5 @@
-import ./stretches { Cutter, Lengths, Span }
+import ./positions { Span }
+import ./stretches { Cutter, Lengths }
 
 // Returns a stitcher with `count` stretches of `size` samples. A run-up may be from 1 to `size`.
 fn with_stretches(count: Int, size: Int, overlap: Int = 1) -> Stitcher {

@@ -1,16 +1,6 @@
 // Cuts a recording into stretches. It sees only which positions were recorded, and not their
 // values. A part is all of the recording between two gaps or ends, and each stretch is inside one.
-import ./recording { Position, position_limit }
-
-// A number of samples.
-pub type Length = Int where 0 <= it <= position_limit
-pub type PositiveLength = Int where 1 <= it <= position_limit
-
-// The positions from `start` up to, but not including, `end`.
-pub data Span { start: Position, end: Position } where start <= end
-
-pub fn Span.size(self) -> Int { @end - @start }
-pub spec fn Span.has(self, position: Int) -> Bool { @start <= position < @end }
+import ./positions { Length, Position, PositiveLength, Span, position_limit }
 
 // What one filter process is fed: `before` mirrored samples, the `recorded` ones, and then `after`
 // mirrored ones.

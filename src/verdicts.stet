@@ -1,7 +1,8 @@
 // Judges a stretch's tries. At a seam they have to agree with the stretch before, and at a mirrored
 // start with their own check runs. There's another try after one that disagrees or is flat, until
 // the run-up is the longest.
-import ./stretches { Length, PositiveLength, Stretch }
+import ./positions { Length, PositiveLength }
+import ./stretches { Stretch }
 
 pub type Tolerance = Int where it >= 0, "can't be negative"
 pub data Rules { first_run_up: PositiveLength, tolerance: Tolerance }

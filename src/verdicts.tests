@@ -1,4 +1,5 @@
-import ./stretches { Cutter, Edge, Lengths, Span }
+import ./positions { Span }
+import ./stretches { Cutter, Edge, Lengths }
 
 const rules = Rules { first_run_up: 2, tolerance: 1 }
 

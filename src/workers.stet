@@ -3,7 +3,7 @@
 import queue { Queue, Request, Response }
 import tasks
 import ./filter { Filter, FilterFailed }
-import ./recording { position_limit }
+import ./positions { position_limit }
 import ./stitcher { Job, Run }
 
 pub type WorkerCount = Int where 1 <= it <= 65_536
