@@ -185,11 +185,13 @@ fn Parsed.has(self, position: Int) -> Bool {
 // `end` is the position just past the last sample of the earlier excerpts.
 pub fn Parsed.follows(self, end: Int) -> Bool { (@blocks.first()?.start else end) >= end }
 
-// `line` is what follows the recording's last line feed. Nothing shows whether a sample there is
-// whole, so it's refused.
-pub fn check_unfinished(line: [u8], line_number: Int) {
-  claim succeeds == is_blank_or_comment(line)
+// `line` is what follows the last line feed that was found, in a search of up to `max_bytes`. Only
+// a short line that's blank or a comment may end the recording, since nothing shows whether a
+// sample there is whole.
+pub fn check_unfinished(line: [u8], line_number: Int, max_bytes: Int) {
+  claim succeeds == (line.size < max_bytes and is_blank_or_comment(line))
 
+  if line.size >= max_bytes { fail BadLine { line_number, problem: :too_long } }
   if line.trim().first() is some(first) and first != '#' {
     fail BadLine { line_number, problem: :cut_short }
   }

@@ -25,6 +25,19 @@ test "a damaged line is refused" {
   expect parse_all("1 1\n{line}\n") fails BadLine { line_number: 2, problem: :not_a_sample }
 }
 
+test "a line with no line feed only ends the recording if it's short, and blank or a comment" {
+  expect check_unfinished(each("", " \r", "# end"), 9, max_bytes: 6) succeeds
+  expect check_unfinished("1 500", 9, max_bytes: 6) fails BadLine {
+    line_number: 9,
+    problem: :cut_short,
+  }
+
+  expect check_unfinished(each("1 5000", "# ends"), 9, max_bytes: 6) fails BadLine {
+    line_number: 9,
+    problem: :too_long,
+  }
+}
+
 test "positions have to rise, from one excerpt to the next too" {
   expect parse_all("4 0\n5 0\n{each(5, 3)} 0\n") fails BadLine {
     line_number: 3,

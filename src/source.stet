@@ -7,7 +7,7 @@ import io
 import ./mirror
 import ./positions { Block, Length, Span, position_limit }
 import ./recent { Recent }
-import ./recording { BadLine, Excerpt, Parsed, are_ascending, first_value, has_sample }
+import ./recording { Excerpt, Parsed, are_ascending, first_value, has_sample }
 import ./stretches { Cutter, Feed, Lengths, Stretch }
 
 pub type Count = Size where it > 0
@@ -151,31 +151,19 @@ fn Source.read_more(edit self) {
 
   claim @held_from == old @held_from and @cutter.stretches == old @cutter.stretches
 
-  var excerpts = List<Excerpt>()
-  while excerpts.size < @read_size.excerpts and @read_excerpt() is some(excerpt) {
-    invariant @reader.name == old @reader.name and @reader.end == old @reader.end
-    invariant every contents: List<u8> {
-      if @is_reading(contents) and (old self).matches(contents) {
-        spec from = (old @reader).position()
-        spec to = @reader.position()
-        from <= to <= contents.size
-          and is_between_lines(contents, to)
-          and contents[..to].line_list() == contents[..from].line_list() + lines_of(excerpts)
-      }
-    }
+  excerpts = @read_excerpts()
+  @add_all(excerpts)
 
-    prove every contents: List<u8> {
-      spec to = @reader.position()
-      spec from = to - excerpt.text.size
-      if 0 <= from and to <= contents.size and is_between_lines(contents, from) {
-        contents[..to].line_list() == contents[..from].line_list() + contents[from..to].line_list()
-      }
-    } by {
-      lines_split(contents, @reader.position() - excerpt.text.size, @reader.position())
-    }
-
-    excerpts.push(excerpt)
+  // What's left is checked last, so that an earlier bad line is what's reported.
+  if excerpts.size < @read_size.excerpts {
+    recording.check_unfinished(@reader.buffered(), @lines_read + 1, @read_size.bytes_per_excerpt)
+    @cutter.end_recording()
   }
+}
+
+fn Source.add_all(edit self, excerpts: [Excerpt]) {
+  claim if succeeds { @lines == old @lines + lines_of(excerpts) }
+  claim @held_from == old @held_from and @cutter.stretches == old @cutter.stretches
 
   // Each excerpt is parsed as if it began the recording, so that several cores can do it. The few
   // that step back into earlier ones, or have a bad line, are parsed again in their turn.
@@ -184,17 +172,6 @@ fn Source.read_more(edit self) {
     invariant @lines == old @lines + lines_of(excerpts[..done])
 
     @add(excerpts[done], alone)
-  }
-
-  // A line with no end in sight is checked last, so that an earlier bad one is what's reported.
-  if excerpts.size < @read_size.excerpts {
-    line_number = @lines_read + 1
-    if @reader.buffered().size >= @read_size.bytes_per_excerpt {
-      fail BadLine { line_number, problem: :too_long }
-    }
-
-    recording.check_unfinished(@reader.buffered(), line_number)
-    @cutter.end_recording()
   }
 }
 
@@ -234,6 +211,38 @@ fn Source.add(edit self, excerpt: Excerpt, take alone: Parsed?) {
   }
 
   @lines = proof_only(@lines + lines)
+}
+
+// Makes one read. It only has fewer excerpts than were asked for if the next line has no end in
+// sight.
+fn Source.read_excerpts(edit self) -> List<Excerpt> {
+  var excerpts = List<Excerpt>()
+  while excerpts.size < @read_size.excerpts and @read_excerpt() is some(excerpt) {
+    invariant @reader.name == old @reader.name and @reader.end == old @reader.end
+    invariant every contents: List<u8> {
+      if @is_reading(contents) and (old self).matches(contents) {
+        spec from = (old @reader).position()
+        spec to = @reader.position()
+        from <= to <= contents.size
+          and is_between_lines(contents, to)
+          and contents[..to].line_list() == contents[..from].line_list() + lines_of(excerpts)
+      }
+    }
+
+    prove every contents: List<u8> {
+      spec to = @reader.position()
+      spec from = to - excerpt.text.size
+      if 0 <= from and to <= contents.size and is_between_lines(contents, from) {
+        contents[..to].line_list() == contents[..from].line_list() + contents[from..to].line_list()
+      }
+    } by {
+      lines_split(contents, @reader.position() - excerpt.text.size, @reader.position())
+    }
+
+    excerpts.push(excerpt)
+  }
+
+  excerpts
 }
 
 // Returns none if the next line doesn't end within an excerpt. The reader's buffer then has an
