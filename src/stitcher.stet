@@ -197,6 +197,7 @@ fn judge_from(edit slots: [Slot], first: Size, first_left: [Int], rules: Rules) 
       slot.stretch == (old slots)[other].stretch and slot.tries == (old slots)[other].tries
     }
 
+    // Only this slot can be out of date, and at first the one after it, so the loop may stop early.
     invariant every other in 0..slots.size {
       other == index
         or (index == first and other == first + 1)
