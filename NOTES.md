@@ -24,8 +24,8 @@
 - A recording may have tabs and CR LF. A line may have up to 256 KiB, counting its line feed. A longer
   one is refused as too long, even if it never gets one.
 - What's before the first sample or after the last is no gap.
-- The first try that's accepted is the one that's written. An unsettled seam gets the try with the
-  longest run-up, and the next seam is judged against that like any other.
+- The first try that's accepted is the one that's written. The seam after an unsettled one is judged
+  like any other, against the try that was written.
 - Flat means exactly equal, whatever the tolerance. Only the try's own outputs count, and not those
   of its neighbor or its check run.
 - A start's try and then its check run take turns in one of the `--jobs`. Each has its own `--timeout`.

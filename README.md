@@ -1,85 +1,103 @@
 # seamless
 
-Runs a signal filter on overlapping stretches of a long recording, several at once, and joins the
-results. Where two neighbors disagree, it reruns the later one with a longer run-up. It lists the
-recording's gaps, and the seams that never settled.
+`seamless` is for volcano watchers who reprocess months of ground vibration with a signal filter.
+Running the filter on several stretches of the recording at once is much faster than one long run.
+But most filters need time to settle, so a careless cut leaves a jump that looks like an earthquake.
+This program makes the cuts, checks each one, and writes one continuous result. It also lists the
+recording's gaps, and the cuts where the filter never settled. It runs on Linux.
+
+## How it works
+A *recording* is a series of samples, each with a position and a value. Positions that are left out
+are a *gap*, and a *part* is all of the recording between two gaps or ends.
+
+The program cuts each part into *stretches*. The place where two stretches meet is a *seam*, and the
+place where a part begins is a *start*. Each stretch goes to its own copy of your filter, which is
+fed these samples, as far as the part has them:
+
+    | run-up | stretch | overlap | look-ahead |
+
+- The *run-up* is the samples before the stretch, which give the filter time to settle.
+- The *overlap* is the first samples after the stretch. The next stretch covers them too, so this is
+  where the two sides of a seam are compared.
+- The *look-ahead* is for a filter that uses later samples, such as a centered window.
+
+Only the outputs for the stretch itself go into the result.
+
+Filtering a stretch with one run-up is a *try*, and any try after the first is a *rerun*. If the two
+sides of a seam agree within your tolerance, the seam is *accepted*. If they don't, the later stretch
+is rerun with twice the run-up. If they still disagree with the longest run-up, the seam is *flagged*
+as unsettled, and that try is written as it is, with no blending. A try that only agrees on a constant
+is rerun too, as "Flat overlaps" explains.
+
+Gaps are listed, and are never filled. The filter has no run-up at a start, so its result may jump
+there, and that isn't flagged unless you ask for `--mirror`.
 
 ## Try it
+Run these commands from this folder. They build the program, make up two hours of tremor, and pass
+that through a filter that removes the sensor's offset.
 
     stet build -o tmp/seamless
     awk -f examples/tremor.awk > tmp/recording
     tmp/seamless -i tmp/recording -o tmp/filtered --stretch 100000 --tolerance 1 \
         awk -f examples/highpass.awk
 
-This prints the list on standard output, and a summary on standard error:
+The result is now in tmp/filtered. The program prints the list on standard output, and a summary on
+standard error:
 
     gap 450000 455999
     seamless: 714,000 samples, 1 gap, 6 seams accepted (longest run-up 40000), 0 unsettled
 
-Put `--max-run-up 20000` before `awk`, and the filter can't settle. The list then has lines such as:
+If you put `--max-run-up 20000` before `awk`, the filter can't settle. The list then has lines such
+as this one:
 
     unsettled 100000 difference 3 run-up 20000
-
-At the start and after the gap, the filter has no run-up, so its result jumps to about 50,000. Put
-`--mirror` before `awk`, and it settles on mirrored samples first. The result then stays within 1,200:
-
-    tmp/seamless -i tmp/recording -o tmp/filtered --stretch 100000 --tolerance 1 --mirror \
-        awk -f examples/highpass.awk
-
-    gap 450000 455999
-    seamless: 714,000 samples, 1 gap, 6 seams accepted (longest run-up 40000), 0 unsettled; 2 starts accepted (longest run-up 80000), 0 unsettled
 
 ## Using it
 
     seamless [OPTIONS] --out RESULT FILTER [ARGUMENT...]
 
-- **The recording** (`--in`, or standard input) has a line `POSITION VALUE` for each sample. Positions
-  count samples, and have to rise, apart from what `--repeats` allows. Any that are left out are a
-  gap. The result looks the same.
-  A last line with no line feed may have been cut short, so the recording is refused, unless that
-  line is blank or a comment. A cut exactly between two lines can't be seen.
-  A recording with no samples is refused too, even if it has blank lines or comments.
-- **Copy a file that's still growing first.** If the recording is a regular file, and its size or
-  modification time changes before the last filter ends, the run fails. A change that keeps both size
-  and time can't be seen, and nor can one behind a pipe. Renaming another file over it does no harm.
+Give the options first, since everything after FILTER is passed to the filter.
+
+- **The recording** comes from `--in`, or else from standard input. It's text, with a line
+  `POSITION VALUE` for each sample, and both are integers. Positions count samples, and have to rise,
+  apart from what `--repeats` allows. Blank lines and lines that begin with `#` are passed over.
+  Timestamps and miniSEED have to be converted first.
 - **The filter** is any program that reads an integer on each line, and prints one for each. Its
-  last line needs no line feed. It has to be safe to run in parallel: several copies run at once in
-  the same folder, so a fixed scratch file would mix up their samples, and that may not be noticed.
+  last line needs no line feed. **It has to be safe to run in parallel.** Several copies run at once
+  in the same folder, so a fixed scratch file would mix up their samples, and that may not be noticed.
+- **The result** has the same form as the recording, with one output at each sample's position.
 - **The list** has `gap FIRST LAST` for missing positions, and `unsettled POSITION …` for a seam just
   before that position. With `--mirror`, it has `unsettled-start POSITION …` for a start there.
 - **The exit code** is 0 if nothing is unsettled, and 1 if the result has unsettled seams or starts. It's
   2 for a bad option, recording or file, and 3 if the filter failed. Those two leave no partial result.
   If several things are wrong, it's the one that `--jobs 1` would meet first.
 
-Each filter process is fed the samples below, as far as there's no gap. Only the stretch goes into
-the result. The overlap is the start of the next stretch, and is where the two are compared.
-
-    | run-up | stretch | overlap | look-ahead |
+Lengths are in samples.
 
 | Option | Default | Meaning |
 |-|-|-|
-| `--stretch` | 500000 | Samples that each process supplies |
-| `--run-up` | 10000 | The first run-up. It doubles after a try that disagrees |
+| `-i`, `--in` | standard input | The recording |
+| `-o`, `--out` | required | Where to save the result |
+| `--stretch` | 500000 | The length of each stretch |
+| `--run-up` | 10000 | The first try's run-up |
 | `--max-run-up` | 640000 | The longest run-up to try before a seam is flagged |
-| `--overlap` | 1000 | Samples compared at each seam |
+| `--overlap` | 1000 | How many samples are compared at each seam |
 | `--tolerance` | 0 | The largest difference allowed in any of them |
-| `--look-ahead` | 0 | Extra samples for a filter that uses later ones, such as a centered window |
-| `--mirror` | off | Go on in mirrored samples at each gap and end, and judge each start |
-| `--repeats` | 0 | How many positions the recording may step back over, with lines that are skipped |
-| `--jobs` | one for each CPU | The most filters that run at once |
-| `--timeout` | none | The time limit for each process, such as `5m` |
+| `--look-ahead` | 0 | The length of the look-ahead |
+| `-j`, `--jobs` | one for each CPU | The most filters that run at once |
+| `--timeout` | none | The time limit for each filter process, such as `5m` |
+| `--mirror` | off | Let the filter settle at each start, and judge it (see "Mirroring") |
+| `--repeats` | 0 | How many positions the recording may step back over (see "Day files that overlap") |
 
 If you give just one of `--run-up` and `--max-run-up`, the other's default gives way to it where they
 would clash. If you give both, `--run-up` can't be the larger.
 
+## Choosing the lengths
 Each rerun costs a whole stretch, so pass the summary's longest run-up as `--run-up` next time.
 
 Agreement is only seen in the overlap, so make that longer than a cycle of your slowest signal, and
 than any flat spell. The tolerance limits the jump at each seam, and not the distance from an uncut
 run. Those jumps can add up, so keep `--stretch` longer than your filter takes to settle.
-
-Each running filter takes five open files. If the hard limit on those (`ulimit -Hn`) has no room for
-`--jobs` filters, fewer run at once, with the same result. A limit of 1024 has room for about 200.
 
 Memory grows with `--jobs` and the lengths, and not with the recording. On four cores, three months
 at 100 Hz went through `cat` in 48 s and 142 MB (slow/months.sh).
@@ -91,7 +109,7 @@ the next goes straight to the longest run-up that the options and the recording 
 accepted if it agrees, flat or not. A flat try that disagrees is doubled like any other. The same
 goes for starts with `--mirror`.
 
-**The cost** is one more run at each such seam, with the longest run-up. For a trigger that's mostly
+**The cost** is one more try at each such seam, with the longest run-up. For a trigger that's mostly
 0, or a dead sensor, that's nearly every seam. With the defaults, the filter is then fed over three
 times as many samples, and far more with a short `--stretch`. To skip the first try, give `--run-up`
 and `--max-run-up` the same length.
@@ -100,17 +118,26 @@ and `--max-run-up` the same length.
 accepted, and a quake just after it can be lost with no warning. With `--overlap 1`, no try is flat.
 
 ## Mirroring
-A *part* is all of the recording between two gaps or ends. `--mirror` continues each part both ways,
-by reflection in its first and last samples, so that no run-up or look-ahead is cut short:
+In the example under "Try it", the result jumps to about 50,000 at each of the two starts, since the
+filter has no run-up there. `--mirror` continues each part both ways, by reflection in its first and
+last samples, so that no run-up or look-ahead is cut short:
 
     … a b c b [a b c] b a b c …
 
-Gaps still aren't filled, and only recorded samples have a result.
+Only recorded samples have a result. With `--mirror`, the example's result stays within 1,200:
 
-Each part's start tries the same run-ups as a seam does. A try is compared with a *check run*, which
-has half of its run-up, over the part's first `--overlap` samples. The first try that agrees within
-`--tolerance` is written, unless it's flat and a longer one is allowed. If the longest disagrees too,
-it's written, and the list has a line such as:
+    tmp/seamless -i tmp/recording -o tmp/filtered --stretch 100000 --tolerance 1 --mirror \
+        awk -f examples/highpass.awk
+
+The summary then counts the starts too:
+
+    gap 450000 455999
+    seamless: 714,000 samples, 1 gap, 6 seams accepted (longest run-up 40000), 0 unsettled; 2 starts accepted (longest run-up 80000), 0 unsettled
+
+Each start tries the same run-ups as a seam does. It has no neighbor, so each try is compared with a
+*check run*, which has half of its run-up, over the part's first `--overlap` samples. The first try
+that agrees within `--tolerance` is written, unless it's flat and a longer one is allowed. If the
+longest disagrees too, it's written, and the start is flagged with a line such as this one:
 
     unsettled-start 456000 difference 3 run-up 40000
 
@@ -140,13 +167,29 @@ back further is refused. So is one that steps back into a gap or before the firs
 repeats nothing, and skipping it would lose a sample. To tell those apart, the gaps in the last N
 positions are kept in memory.
 
+## Files and pipes
+- **Copy a file that's still growing first.** If the recording is a regular file, and its size or
+  modification time changes before the last filter ends, the run fails. A change that keeps both size
+  and time can't be seen, and nor can one behind a pipe. Renaming another file over it does no harm.
+- **A recording that's cut short can't always be noticed.** A last line with no line feed is refused,
+  unless it's blank or a comment. A recording with no samples is refused too, even if it has blank
+  lines or comments. But a cut exactly between two lines can't be seen. So if a command that pipes the
+  recording in fails there, after its first sample, that looks like the end, and the result is saved.
+- **Check `--out` when you pipe the recording in.** The result never replaces the file that the
+  recording is read from, or that the list is printed to. But a file that comes through a pipe, as
+  from `cat`, can't be recognized, and would be replaced.
+- **The limit on open files can slow a run down.** Each running filter takes five open files. If the
+  hard limit (`ulimit -Hn`) has no room for `--jobs` filters, fewer run at once, with the same result.
+  A limit of 1024 has room for about 200.
+
 ## What's proved
 These hold for any recording, any lengths, and any order in which filters finish, provided that the
 recording doesn't change while it's read. They say what the program gives if it succeeds. That it does
 succeed is only tested. So are passing most options on, moving samples between the steps below, saving
 the result and printing the list.
 
-A *run* is one filter process. A *piece* is one stretch's share of the result.
+Below, a filter's *run* is one process, for a try or a check run. A *piece* is one stretch's share of
+the result.
 
 - **The whole recording is read, and nothing else,** wherever a read happens to end. Each position gets
   the value on its first line, and never a repeat's. No line steps back further than `--repeats`
@@ -167,12 +210,12 @@ A *run* is one filter process. A *piece* is one stretch's share of the result.
      (src/filter.stet).
   3. A piece has one run's outputs for the piece's own positions (src/stitcher.stet).
   4. Its text has each value beside its position (src/result_text.stet).
-- **Wherever two pieces touch, their seam is accepted or marked unsettled.** It's accepted only if
-  their two runs agree within the tolerance all through the overlap. It's marked only if they don't,
+- **Wherever two pieces touch, their seam is accepted or flagged.** It's accepted only if
+  their two runs agree within the tolerance all through the overlap. It's flagged only if they don't,
   and the later one had its longest run-up (src/verdicts.stet, src/stitcher.stet, src/pipeline.stet).
-- **With `--mirror`, every start is accepted or marked unsettled.** It's accepted only if its run agrees
+- **With `--mirror`, every start is accepted or flagged.** It's accepted only if its run agrees
   with its check run within the tolerance, over the first `--overlap` samples or all of a shorter part.
-  It's marked only if they don't, at the full `--max-run-up` (src/stretches.stet, src/stitcher.stet,
+  It's flagged only if they don't, at the full `--max-run-up` (src/stretches.stet, src/stitcher.stet,
   src/pipeline.stet).
 - **A flat try is accepted only with the longest run-up,** at a seam or a start (src/verdicts.stet,
   src/stitcher.stet).
@@ -190,30 +233,35 @@ For seams and starts, what's proved is that two runs agree, and not that the fil
 - No stretch is left undecided at the end. The proof that no sample is left out relies on this.
 
 ## What's only tested
-- Passing the other options on, handing samples to the workers and through the filter's pipes, saving the
-  pieces, printing the list, and the exit code. The whole program is compared with a plain model on
-  generated recordings, both in one read and in many (src/model.tests). Real filters are compared
-  with an uncut run (test/run.sh), also with reruns on a large recording (test/reruns.sh), and
-  with `--mirror` (test/mirror.sh, test/mirror_large.sh).
-- The difference that's listed is the last try's largest. Starts run in parallel within `--jobs`, and
-  the run fails if a start's try or its check run does.
+The tests in src/end_to_end/ run the whole program on a simulated machine, and the scripts in test/
+run it with real filters. `stet prove` checks the proofs, and `stet test --scripts` runs both kinds of
+test.
+
+- The other options are passed on, samples get to the workers and through the filter's pipes, the
+  pieces are saved, the list is printed, and the exit code is right. For these, the whole program is
+  compared with a plain model on generated recordings, both in one read and in many (src/model.tests,
+  src/end_to_end/against_model.tests). Real filters are compared with an uncut run (test/run.sh), also
+  with reruns on a large recording (test/reruns.sh), and with `--mirror` (test/mirror.sh,
+  test/mirror_large.sh).
+- The difference that's listed is the last try's largest (test/seams.sh). Starts run in parallel within
+  `--jobs`, and the run fails if a start's try or its check run does (src/end_to_end/jobs.tests,
+  src/end_to_end/filters.tests).
 - The run-up starts and ends where the options or their defaults say, and doubles after each try
   that disagrees (test/run_ups.sh). After a flat one that agrees, it goes straight to the longest.
   Where that covers the warm-up, filters that print 0 meanwhile are compared with an uncut run
-  (test/flat.sh, src/main.tests).
+  (test/flat.sh, src/end_to_end/seams_and_starts.tests).
 - Repeats change nothing in what's fed, the result, the list or the exit code, and the summary counts
-  them. That's compared with the same recording without them, wherever a read ends, and tried on day
-  files (test/repeats.sh).
+  them. That's compared with the same recording without them, wherever a read ends
+  (src/end_to_end/repeats.tests), and tried on day files (test/repeats.sh).
 - The recording's first bad line is the one that's reported, with its number, wherever a read ends
-  (src/main.tests, test/bad_lines.sh).
+  (src/end_to_end/bad_recordings.tests, test/bad_lines.sh).
 - The result and the exit code don't depend on `--jobs` or on timing, if the filter always gives the
   same answers. That includes runs with several things wrong at once (test/jobs.sh), a filter that
-  fails or hangs on a rerun which turns out not to be needed, and one whose helpers end just after it
-  does (test/helpers.sh). Nor do they depend on how many filters the limit on open files has room for
-  (test/open_files.sh).
-- The result never replaces the file that the recording is read from, or that the list is printed to
-  (test/replacing.sh). A file that comes through a pipe, as from `cat`, can't be recognized, and
-  would be replaced.
-- A failure, a signal or a power loss leaves no partial result, and no filter running. But if a command
-  that pipes the recording in fails between two lines, after its first sample, that looks like the end,
-  and the result is saved.
+  fails or hangs on a rerun which turns out not to be needed (src/end_to_end/jobs.tests), and one whose
+  helpers end just after it does (test/helpers.sh). Nor do they depend on how many filters the limit on
+  open files has room for (test/open_files.sh).
+- The result never replaces the recording or the list, unless the recording comes through a pipe
+  (test/replacing.sh).
+- A failure, a signal or a power loss leaves no partial result, and no filter running
+  (src/end_to_end/saving.tests, test/stopping.sh, test/failing_filters.sh).
+- The examples under "Try it" and "Mirroring" print what's shown (test/example.sh).
